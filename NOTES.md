@@ -1,0 +1,31 @@
+# Notes
+
+## Open questions
+- **Should a coordinator be able to strike out a false report?** The brief lets members correct only their own waits, so nobody else can touch one, and a coordinator can't see who made it. A member who invents waits can therefore bend a curve. If that happens, `anyone_may_join` in share/joining.stet makes the app invitation-only.
+- **Should a curve be hidden until it has several waits?** Someone who watched a neighbor leave a quiet line could guess which wait is theirs. The brief asks for no minimum, so a curve is shown from its first wait, with a warning while it has fewer than five.
+
+## Rules that must always hold
+| Who | May see | May do |
+|-|-|-|
+| A visitor, who isn't signed in | Every counter and its curves | Join |
+| A member | That, and their own waits and timer | Report or time a wait, and correct or delete their own |
+| A coordinator | That, and the list of accounts | That, and list, edit and retire counters, and invite or disable members |
+| An admin | The same | That, and give out roles |
+
+1. Only the member who reported a wait can correct or delete it. Not even an admin can.
+2. Nobody can report or time a wait in someone else's name.
+3. Nobody is shown who reported someone else's wait, or its date and clock times, or who is in line now.
+4. Giving up never counts as being served. A curve falls only at a minute when someone was served.
+5. Someone who gave up counts as having waited at least that long, by the Kaplan-Meier method.
+6. The typical wait is the first minute at which the curve is at or below half. If the curve never falls to half, no typical wait is stated.
+7. Nobody leaves a line before they've joined it, or reports a wait that hasn't ended yet.
+8. No wait is counted twice: one member's waits at one counter never overlap.
+9. Only a coordinator or an admin can list or change a counter.
+10. A counter is never removed, so no wait loses its counter. A retired counter takes no new waits.
+11. A counter's time zone can't change while it has waits, since that would change their clock times.
+
+## Other rules
+- A wait belongs to the morning if the member joined before noon on the counter's clock. Any other belongs to the afternoon, even one in the evening.
+- Waits are in whole minutes on the clock. Being served at once is a wait of 0 minutes.
+- If one person is served in the minute that another gives up, both count as in line for that minute.
+- A curve ends at the longest wait that was reported, and says nothing about later minutes.
