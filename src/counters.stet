@@ -1,0 +1,20 @@
+// The walk-in counters, as anyone may see them.
+import text_search
+import ./access
+import ./state { CounterName, Detail, State }
+
+// What a coordinator types about a counter.
+pub data Details { name: CounterName, address: Detail, hours: Detail, zone: Text }
+
+pub data Counter { key id: Text, details: Details, is_retired: Bool }
+
+pub fn Counter.new(id: Str, saved: state.Counter) -> Counter {
+  state.Counter { name, address, hours, zone, is_retired } = saved
+  Counter { id, details: Details { name, address, hours, zone }, is_retired }
+}
+
+// Gives every counter, retired or not, in order of name.
+export query list(db: State) -> List<Counter> by anyone {
+  counters = access.all_counters(db).map(((id, saved)) => Counter(id, saved))
+  counters.sorted_by(counter => text_search.fold(counter.details.name))
+}
