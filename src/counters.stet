@@ -1,4 +1,5 @@
 // The walk-in counters, as anyone may see them.
+import fields
 import text_search
 import ./access
 import ./state { CounterName, Detail, State }
@@ -7,6 +8,8 @@ import ./state { CounterName, Detail, State }
 pub data Details { name: CounterName, address: Detail, hours: Detail, zone: Text }
 
 pub data Counter { key id: Text, details: Details, is_retired: Bool }
+
+pub Counter is fields.Fields
 
 pub fn Counter.new(id: Str, saved: state.Counter) -> Counter {
   state.Counter { name, address, hours, zone, is_retired } = saved

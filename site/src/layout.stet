@@ -50,6 +50,9 @@ view Navigation(me: Profile?) {
       <Icon name={icons.store}/>"Counters"
     </a>
     if me?.is_coordinator == true {
+      <a href="/manage" aria-current={if @section == "manage" { "page" }}>
+        <Icon name={icons.clipboard_list}/>"Manage"
+      </a>
       <a href="/people" aria-current={if @section == "people" { "page" }}>
         <Icon name={icons.users}/>"People"
       </a>

@@ -1,0 +1,49 @@
+// What a coordinator does to the list of counters.
+import calls { Edit, Seen }
+import tzdata
+import unicode
+import server/backend { Staff, Tx }
+import ./access
+import ./counters { Counter, Details }
+import ./state { State }
+
+export query zone_names(_: Staff) -> List<Text> { tzdata.names() }
+
+export mutation add(_: Staff, edit db: State, edit tx: Tx, details: Details) -> Text {
+  id = tx.new_id()
+  save(edit db, id, details, false)
+  id
+}
+
+export mutation update(_: Staff, edit db: State, id: Text, change: Edit<Details>) -> Details {
+  saved = Counter(id, access.counter(db, id))
+  details = change.over(saved.details)
+  save(edit db, id, details, saved.is_retired)
+  details
+}
+
+export mutation set_retired(_: Staff, edit db: State, seen: Seen<Counter>, is_retired: Bool) {
+  id = seen.value.id
+  saved = access.counter(db, id)
+  seen.check_unchanged(Counter(id, saved))
+  db.counters.put(id, state.Counter { ..saved, is_retired })
+}
+
+fn save(edit db: State, id: Str, details: Details, is_retired: Bool) {
+  Details { name, address, hours, zone } = details
+  check_name_is_free(db, id, name)
+  if tzdata.load(zone) is none {
+    fail calls.invalid("Choose a time zone from the list.", field: "zone")
+  }
+
+  db.counters.put(id, state.Counter { name, address, hours, zone, is_retired })
+}
+
+// Members pick a counter by its name, so two with one name would split their reports.
+fn check_name_is_free(db: State, id: Str, name: Str) {
+  for (other_id, other) in access.all_counters(db) {
+    if other_id != id and unicode.name_key(other.name) == unicode.name_key(name) {
+      fail calls.invalid("Another counter already has that name.", field: "name")
+    }
+  }
+}

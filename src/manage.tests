@@ -1,0 +1,107 @@
+import tasks
+import test_tabs { css, open_blank_tab }
+import server/scenarios { anonymous }
+import ./account { joined, sign_in_by_form, signed_in }
+import ./main { play }
+import ./people { invited }
+
+with scenarios
+
+fn named(name: Str, zone: Str = "UTC") -> Details { Details { name, address: "", hours: "", zone } }
+
+// Has the admin list a counter, and returns its id.
+pub fn listed(name: Str, zone: Str = "UTC") -> Text {
+  signed_in("admin").send(Server.manage.add(named(name, zone)))
+}
+
+pub fn counter_now(id: Str) -> Counter {
+  all = anonymous().send(Server.counters.list())
+  all.first_where(counter => counter.id == id) else panic("it isn't listed")
+}
+
+pub fn retire(id: Str) {
+  signed_in("admin").send(Server.manage.set_retired(Seen.of(counter_now(id)), true))
+}
+
+test "a coordinator lists a counter, edits it, retires it and brings it back" with test_tabs {
+  play(() => {
+    (_, tab) = (invited("cy", :coordinator), open_blank_tab())
+    tab.set_time_zone("Europe/Dublin")
+    tab.visit("/sign-in")
+    sign_in_by_form(tab, "cy", "a-password")
+    tab.click("Manage")
+    tab.click("List a counter")
+    expect tab.value("Time zone of its clock") == "Europe/Dublin"
+    tab.type("Name", "Post office")
+    tab.type("Time zone of its clock", "new york")
+    tab.press("enter")
+    tab.click("List it")
+
+    tab.click("Edit Post office")
+    tab.type("Address (optional)", "4 Mill Street")
+    tab.click("Save")
+    expect tab.texts(css("tbody td"))[..4]
+      == ["Post office", "4 Mill Street", "America/New_York", "Taking reports"]
+
+    tab.click("Retire Post office")
+    tab.click("Retire")
+    expect tab.texts(css("tbody .status")) == ["Retired"]
+    tab.click("Bring back Post office")
+    expect tab.texts(css("tbody .status")) == ["Taking reports"]
+  })
+}
+
+test "a name that's taken and an unknown zone are explained" with test_tabs {
+  play(() => {
+    _ = listed("Post office")
+    tab = signed_in("admin").open_tab("/manage")
+    tab.click("List a counter")
+    tab.type("Name", " POST office")
+    tab.click("List it")
+    expect tab.is_visible("Another counter already has that name.")
+
+    tab.type("Time zone of its clock", "Atlantis")
+    tab.type("Name", "Bank")
+    tab.click("List it")
+    expect tab.is_visible("Choose a time zone from the list.") and tab.value("Name") == "Bank"
+  })
+}
+
+test "neither a member nor a visitor can change the list" with test_tabs {
+  play(() => {
+    (id, ann) = (listed("Post office"), joined("ann"))
+    tab = ann.open_tab("/manage")
+    expect not tab.is_visible("Manage") and not tab.is_visible("List a counter")
+
+    renaming = Server.manage.update(id, Edit.of(named("Post office"), named("Mine")))
+    retiring = Server.manage.set_retired(Seen.of(counter_now(id)), true)
+    for (caller, status) in [(ann, 403), (anonymous(), 401)] {
+      expect caller.post_call(Server.manage.add(named("Bank"))).status() == status
+      expect caller.post_call(renaming).status() == status
+      expect caller.post_call(retiring).status() == status
+    }
+  })
+}
+
+test "a screen that's out of date can't undo another coordinator's edit" {
+  play(() => {
+    (id, (cy, _)) = (listed("Post office"), invited("cy", :coordinator))
+    stale = counter_now(id)
+    _ = signed_in("admin").send(Server.manage.update(id, Edit.of(stale.details, named("Bank"))))
+
+    expect cy.send(Server.manage.update(id, Edit.of(stale.details, named("Mail")))) fails e
+      and e.code == "changed_elsewhere"
+    expect cy.send(Server.manage.set_retired(Seen.of(stale), true)) fails e
+      and e.code == "changed_elsewhere"
+    expect counter_now(id) == Counter { id, details: named("Bank"), is_retired: false }
+  })
+}
+
+test "a counter that two coordinators list at once is listed once" {
+  play(() => {
+    both = [signed_in("admin"), invited("cy", :coordinator).0]
+    replies = tasks.map_index(2, i => both[i].post_call(Server.manage.add(named("Bank"))))
+    expect replies.count(reply => reply.status() == 200) == 1
+    expect anonymous().send(Server.counters.list()).size == 1
+  })
+}
