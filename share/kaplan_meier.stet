@@ -1,0 +1,107 @@
+// The Kaplan-Meier estimate of the share of people who are still waiting after each minute.
+//
+// In each minute, some fraction of those in line aren't served, and the share is the product of
+// those fractions so far. Someone who gave up is in line until they left, and is never served.
+import big { Integer }
+import ./tally { Observation, Tally }
+
+pub const everyone = 1_000_000
+pub const half = 500_000
+
+// A share in millionths. It's rounded up, so it's at or below `half` just when the exact share is.
+pub type Share = Int where 0 <= it <= everyone
+
+// Both lists have an item for each minute, from 0 to the longest wait.
+pub data Curve { tallies: List<Tally>, shares: List<Share>, typical: Int? }
+
+pub fn estimate(waits: [Observation]) -> Curve {
+  claim result.tallies == tally.by_minute(waits) and result.shares.size == result.tallies.size
+  claim every minute, share in result.shares { is_estimate(share, result.tallies, minute + 1) }
+
+  // Giving up never counts as being served: the curve moves only at a minute when someone was.
+  claim every minute, share in result.shares {
+    share == share_before(result.shares, minute)
+      or waits.any(wait => wait.minutes == minute and wait.outcome is :served)
+  }
+
+  claim every minute, share in result.shares { share <= share_before(result.shares, minute) }
+
+  // The typical wait is where the curve first reaches half, and there's none if it never does.
+  claim (result.typical is none) == result.shares.all(share => share > half)
+  claim if result.typical is some(typical) {
+    0 <= typical < result.shares.size
+      and result.shares[typical] <= half
+      and every earlier in 0..typical { result.shares[earlier] > half }
+  }
+
+  // Nobody is told to expect a wait that no one was ever served after.
+  claim if result.typical is some(typical) {
+    waits.any(wait => wait.minutes == typical and wait.outcome is :served)
+  }
+
+  tallies = tally.by_minute(waits)
+  shares = still_waiting(tallies)
+  typical = shares.find_where(share => share <= half)
+  Curve { tallies, shares, typical }
+}
+
+// The product is an exact fraction. Floats can land just above a share that's exactly half, which
+// would move the typical wait or hide it.
+fn still_waiting(tallies: [Tally]) -> List<Share> {
+  proved require every counts in tallies { counts.in_line > 0 and counts.served <= counts.in_line }
+  claim result.size == tallies.size
+  claim every minute, share in result { is_estimate(share, tallies, minute + 1) }
+  claim every minute, share in result { share <= share_before(result, minute) }
+  claim every minute, share in result {
+    tallies[minute].served > 0 or share == share_before(result, minute)
+  }
+
+  var shares = List<Share>(), top = Integer.from_int(1), bottom = Integer.from_int(1)
+  for minute, counts in tallies {
+    invariant top.value() == unserved_product(tallies, minute)
+    invariant bottom.value() == in_line_product(tallies, minute)
+    invariant 0 <= top.value() <= bottom.value() and bottom.value() > 0
+    invariant is_rounded_up(share_before(shares, minute), top.value(), bottom.value())
+    invariant every done, share in shares {
+      tallies[done].served > 0 or share == share_before(shares, done)
+    }
+
+    top = top.mul_int(counts.in_line - counts.served)
+    bottom = bottom.mul_int(counts.in_line)
+    prove counts.served > 0
+      or is_rounded_up(share_before(shares, minute), top.value(), bottom.value())
+    shares.push(to_share(top, bottom))
+  }
+
+  shares
+}
+
+fn to_share(top: Integer, bottom: Integer) -> Share {
+  proved require 0 <= top.value() <= bottom.value() and bottom.value() > 0
+  claim is_rounded_up(result, top.value(), bottom.value())
+
+  millionths = top.mul_int(everyone).div_rounded(bottom, :ceiling) else never
+  millionths.to_int() else never
+}
+
+// ## The method, as the claims state it
+
+spec fn is_estimate(share: Int, tallies: [Tally], minutes: Int) -> Bool {
+  is_rounded_up(share, unserved_product(tallies, minutes), in_line_product(tallies, minutes))
+}
+
+spec fn is_rounded_up(share: Int, top: Int, bottom: Int) -> Bool {
+  (share - 1) * bottom < top * everyone <= share * bottom
+}
+
+spec fn unserved_product(tallies: [Tally], minutes: Int) -> Int {
+  last = tallies.get(minutes - 1) else return 1
+  unserved_product(tallies, minutes - 1) * (last.in_line - last.served)
+}
+
+spec fn in_line_product(tallies: [Tally], minutes: Int) -> Int {
+  last = tallies.get(minutes - 1) else return 1
+  in_line_product(tallies, minutes - 1) * last.in_line
+}
+
+spec fn share_before(shares: [Share], minute: Int) -> Int { shares.get(minute - 1) else everyone }
