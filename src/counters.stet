@@ -1,7 +1,6 @@
 // The walk-in counters, as anyone may see them.
 import fields
 import text_search
-import ./access
 import ./state { CounterName, Detail, State }
 
 // What a coordinator types about a counter.
@@ -18,6 +17,6 @@ pub fn Counter.new(id: Str, saved: state.Counter) -> Counter {
 
 // Gives every counter, retired or not, in order of name.
 export query list(db: State) -> List<Counter> by anyone {
-  counters = access.all_counters(db).map(((id, saved)) => Counter(id, saved))
+  counters = db.all_counters().map(((id, saved)) => Counter(id, saved))
   counters.sorted_by(counter => text_search.fold(counter.details.name))
 }

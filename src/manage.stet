@@ -3,7 +3,6 @@ import calls { Edit, Seen }
 import tzdata
 import unicode
 import server/backend { Staff, Tx }
-import ./access
 import ./counters { Counter, Details }
 import ./state { State }
 
@@ -16,7 +15,7 @@ export mutation add(_: Staff, edit db: State, edit tx: Tx, details: Details) -> 
 }
 
 export mutation update(_: Staff, edit db: State, id: Text, change: Edit<Details>) -> Details {
-  saved = Counter(id, access.counter(db, id))
+  saved = Counter(id, db.counter(id))
   details = change.over(saved.details)
   save(edit db, id, details, saved.is_retired)
   details
@@ -24,7 +23,7 @@ export mutation update(_: Staff, edit db: State, id: Text, change: Edit<Details>
 
 export mutation set_retired(_: Staff, edit db: State, seen: Seen<Counter>, is_retired: Bool) {
   id = seen.value.id
-  saved = access.counter(db, id)
+  saved = db.counter(id)
   seen.check_unchanged(Counter(id, saved))
   db.counters.put(id, state.Counter { ..saved, is_retired })
 }
@@ -32,18 +31,25 @@ export mutation set_retired(_: Staff, edit db: State, seen: Seen<Counter>, is_re
 fn save(edit db: State, id: Str, details: Details, is_retired: Bool) {
   Details { name, address, hours, zone } = details
   check_name_is_free(db, id, name)
-  if tzdata.load(zone) is none {
-    fail calls.invalid("Choose a time zone from the list.", field: "zone")
-  }
-
+  check_zone(db, id, zone)
   db.counters.put(id, state.Counter { name, address, hours, zone, is_retired })
 }
 
 // Members pick a counter by its name, so two with one name would split their reports.
 fn check_name_is_free(db: State, id: Str, name: Str) {
-  for (other_id, other) in access.all_counters(db) {
+  for (other_id, other) in db.all_counters() {
     if other_id != id and unicode.name_key(other.name) == unicode.name_key(name) {
       fail calls.invalid("Another counter already has that name.", field: "name")
     }
+  }
+}
+
+fn check_zone(db: State, id: Str, zone: Str) {
+  if tzdata.load(zone) is none {
+    fail calls.invalid("Choose a time zone from the list.", field: "zone")
+  }
+
+  if db.counters.get(id) is some(saved) and saved.zone != zone and db.has_waits(id) {
+    fail calls.invalid("This counter has waits, so its time zone can't change.", field: "zone")
   }
 }

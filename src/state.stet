@@ -1,9 +1,13 @@
 // What the server saves, and the rules that it follows. Rows are held in memory, and each change is
 // synced to a log on disk before the reply is sent.
+part access
+
+import calls
 import server/members
 import server/saved_state
 import server/store
 import ./roles { Role }
+import ./wait { Wait }
 
 // A form shows the message that follows each `where`.
 pub type UserName = Text
@@ -23,9 +27,26 @@ pub data Counter {
   is_retired: Bool = false,
 }
 
+pub data WaitIndexes { counter: store.Index<Text> }
+
+pub WaitIndexes is store.Indexes<Text, Wait> {
+  fn add_keys(edit self, _id: Text, wait: Wait) { @counter.add(wait.counter_id) }
+}
+
+pub data ReporterIndexes { member: store.Index<Text> }
+
+pub ReporterIndexes is store.Indexes<Text, Text> {
+  fn add_keys(edit self, _wait_id: Text, member_id: Text) { @member.add(member_id) }
+}
+
 pub type State {
-  pub names: store.Table<Text, UserName> = store.Table(),    // by member id
-  pub counters: store.Table<Text, Counter> = store.Table(),  // by id
+  pub names: store.Table<Text, UserName> = store.Table(),                       // by member id
+  pub counters: store.Table<Text, Counter> = store.Table(),                     // by id
+  waits: store.Table<Text, Wait, store.InMemory, WaitIndexes> = store.Table(),  // by id
+
+  // The member who reported each wait, by the wait's id. A `Private` row wouldn't do, since any
+  // code can read its owner, and here the owner is the secret.
+  reporters: store.Table<Text, Text, store.InMemory, ReporterIndexes> = store.Table(),
 }
 
 pub State is store.Tables
@@ -50,7 +71,7 @@ pub State is saved_state.Stored {
   // This runs after every change, whichever mutation, job or sign-up made it. If a rule is broken,
   // nothing is saved.
   fn rules(before: State, after: State, edit tx: saved_state.Tx) {
-    State { names, counters } = after
+    State { names, counters, waits, reporters } = after
     is_coordinator = tx.role >= Role.coordinator.rank()
 
     only_own_name = names.all_changes(before.names, (member_id, _, _) => member_id == tx.user_id)
@@ -64,5 +85,53 @@ pub State is saved_state.Stored {
     counters_stay = counters.all_changes(before.counters, (_, _, counter) => counter is not none)
     kept_counters = tx.keeps_rule("a counter is never removed", counters_stay)
     proved require kept_counters
+
+    zones_stay = counters.all_changes(before.counters, (id, was, counter) => {
+      was is none or was?.zone == counter?.zone or not after.has_waits(id)
+    })
+
+    kept_zones = tx.keeps_rule("a counter that has waits keeps its time zone", zones_stay)
+    proved require kept_zones
+
+    only_own_waits = waits.all_changes(before.waits, (id, was, _) => {
+      was is none or before.reporters.get(id) == tx.user_id
+    })
+
+    kept_own_waits = tx.keeps_rule("only its reporter can correct or delete a wait", only_own_waits)
+    proved require kept_own_waits
+
+    in_own_name = reporters.all_old_rows(before.reporters, member => member == tx.user_id)
+      and reporters.all_new_values(
+        before.reporters,
+        member => copy member,
+        member => member == tx.user_id,
+      )
+    kept_own_name = tx.keeps_rule("nobody reports in someone else's name", in_own_name)
+    proved require kept_own_name
+
+    have_ended = waits.all_new_values(before.waits, wait => wait.left(), left => left <= tx.now)
+    kept_ended = tx.keeps_rule("a wait has ended by the time that it's reported", have_ended)
+    proved require kept_ended
+
+    are_taken =
+      waits.all_new_values(before.waits, wait => wait.counter_id, id => after.takes_waits(id))
+    kept_taken = tx.keeps_rule("a new wait's counter is listed, and isn't retired", are_taken)
+    proved require kept_taken
+
+    are_apart = waits.all_changes(before.waits, (id, _, saved) => {
+      wait = saved else return true
+      not after.overlaps_another(tx.user_id, id, wait)
+    })
+
+    tx.guard_rule("a member's waits at one counter never overlap", are_apart)
+  }
+
+  fn invariants(before: State, after: State, edit checks: saved_state.Checks) {
+    State { waits, reporters, .. } = after
+    are_paired = waits.all_changes(before.waits, (id, _, _) => waits.has(id) == reporters.has(id))
+      and reporters.all_changes(before.reporters, (id, _, _) => waits.has(id) == reporters.has(id))
+    kept_paired =
+      checks.keeps_rule("a wait and its reporter are saved and deleted together", are_paired)
+    proved require kept_paired
   }
 }

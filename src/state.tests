@@ -3,16 +3,32 @@
 
 const post_office = Counter { name: "Post office", address: "", hours: "", zone: "UTC" }
 
+const noon = Moment.epoch() + 12h
+const anns_wait = Wait { counter_id: "post", joined: noon - 3h, minutes: 20, outcome: :gave_up }
+const just_ended = Wait { counter_id: "post", joined: noon - 5m, minutes: 5, outcome: :served }
+
+fn report(edit db: State, member_id: Str, id: Str, wait: Wait) {
+  db.waits.put(id, wait)
+  db.reporters.put(id, member_id)
+}
+
+fn delete(edit db: State, id: Str) {
+  db.waits.remove(id)
+  db.reporters.remove(id)
+}
+
 fn sample_state() -> State {
   var sample = State {}
   sample.counters.insert("post", post_office)
+  sample.counters.insert("old", Counter { ..post_office, is_retired: true })
+  report(edit sample, "ann", "1", anns_wait)
   sample
 }
 
 // Makes an edit to the sample as `user_id`, and returns the name of the rule that it breaks.
 fn broken_rule(user_id: Str, role: Role, make_edit: fn(edit State)) -> Text? {
   before = sample_state()
-  var after = copy before, tx = saved_state.fake_tx(user_id, Moment.epoch(), role.rank())
+  var after = copy before, tx = saved_state.fake_tx(user_id, noon, role.rank())
   make_edit(edit after)
   saved_state.run_rules(before, after, edit tx)
   tx.broken_rule.map(rule => "{rule.text()}")
@@ -34,4 +50,52 @@ test "only a coordinator can list or change a counter" {
 
 test "a counter is never removed" {
   expect broken_rule("cy", :admin, db => db.counters.remove("post")) == "a counter is never removed"
+}
+
+test "a counter that has waits keeps its time zone" {
+  moved = Counter { ..post_office, zone: "Asia/Tokyo" }
+  expect broken_rule("cy", :admin, db => db.counters.put("old", moved)) is none
+  expect broken_rule("cy", :admin, db => db.counters.put("post", moved))
+    == "a counter that has waits keeps its time zone"
+}
+
+test "only its reporter can correct or delete a wait" {
+  (role, served) = (each(Role.member, Role.admin), Wait { ..anns_wait, outcome: :served })
+  rule = "only its reporter can correct or delete a wait"
+  expect broken_rule("ann", role, db => db.waits.put("1", served)) is none
+  expect broken_rule("ann", role, db => delete(edit db, "1")) is none
+  expect broken_rule("bo", role, db => db.waits.put("1", served)) == rule
+  expect broken_rule("bo", role, db => delete(edit db, "1")) == rule
+}
+
+test "nobody reports in someone else's name, or takes over their wait" {
+  rule = "nobody reports in someone else's name"
+  expect broken_rule("bo", :admin, db => report(edit db, "ann", "2", just_ended)) == rule
+  expect broken_rule(each("ann", "bo"), :admin, db => db.reporters.put("1", "bo")) == rule
+}
+
+test "a wait has ended by the time that it's reported" {
+  unfinished = Wait { ..just_ended, minutes: 6 }
+  expect broken_rule("ann", :member, db => report(edit db, "ann", "2", just_ended)) is none
+  expect broken_rule("ann", :member, db => report(edit db, "ann", each("1", "2"), unfinished))
+    == "a wait has ended by the time that it's reported"
+}
+
+test "a new wait's counter is listed, and isn't retired" {
+  elsewhere = Wait { ..just_ended, counter_id: each("old", "missing") }
+  expect broken_rule("ann", :member, db => report(edit db, "ann", each("1", "2"), elsewhere))
+    == "a new wait's counter is listed, and isn't retired"
+}
+
+test "a member's waits at one counter never overlap" {
+  expect broken_rule("bo", :member, db => report(edit db, "bo", "2", anns_wait)) is none
+  expect broken_rule("ann", :member, db => report(edit db, "ann", "2", anns_wait))
+    == "a member's waits at one counter never overlap"
+}
+
+test "a wait and its reporter are saved and deleted together" {
+  rule = "a wait and its reporter are saved and deleted together"
+  expect broken_rule("ann", :member, db => db.waits.put("2", just_ended)) == rule
+  expect broken_rule("ann", :member, db => db.waits.remove("1")) == rule
+  expect broken_rule("ann", :member, db => db.reporters.remove("1")) == rule
 }
