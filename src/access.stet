@@ -21,6 +21,48 @@ fn State.takes_waits(self, counter_id: Str) -> Bool {
 
 // ## A member's own waits
 
+pub fn State.own_waits(self, user: User) -> List<(Text, Wait)> { @waits_of(user.id) }
+
+// Someone else's wait gets the same refusal as one that doesn't exist.
+pub fn State.own_wait(self, tx: saved_state.Tx, id: Str) -> Wait {
+  claim succeeds == (@reporters.get(id) == tx.user_id and @waits.has(id))
+
+  if @reporters.get(id) == tx.user_id and @waits.get(id) is some(wait) { return wait }
+  fail calls.not_found("That wait isn't among yours. You may have deleted it.")
+}
+
+pub fn State.add_wait(edit self, edit tx: saved_state.Tx, wait: Wait) {
+  id = tx.new_id()
+  @check_takes_waits(wait.counter_id)
+  @check_no_overlap(tx.user_id, id, wait)
+  @waits.insert(id, wait)
+  @reporters.insert(id, tx.user_id)
+}
+
+pub fn State.correct_wait(edit self, tx: saved_state.Tx, id: Str, wait: Wait) {
+  if @own_wait(tx, id).counter_id != wait.counter_id { @check_takes_waits(wait.counter_id) }
+  @check_no_overlap(tx.user_id, id, wait)
+  @waits.put(id, wait)
+}
+
+pub fn State.delete_wait(edit self, tx: saved_state.Tx, id: Str) {
+  _ = @own_wait(tx, id)
+  @waits.remove(id)
+  @reporters.remove(id)
+}
+
+fn State.check_takes_waits(self, counter_id: Str) {
+  if @counter(counter_id).is_retired {
+    fail calls.invalid("That counter has been retired, so it takes no new waits.")
+  }
+}
+
+fn State.check_no_overlap(self, member_id: Str, id: Str, wait: Wait) {
+  if @overlaps_another(member_id, id, wait) {
+    fail calls.invalid("You've already reported a wait at this counter during that time.")
+  }
+}
+
 fn State.waits_of(self, member_id: Str) -> List<(Text, Wait)> {
   @waits.get_all(@reporters.all_with_key(it => it.member, member_id).keys())
 }

@@ -1,10 +1,13 @@
+import calls { Edit, Seen }
 import server/access_test { Customer }
-import server/scenarios { anonymous }
+import server/scenarios { TestClient, anonymous }
 import server/two_worlds
 import ./account { joined, signed_in }
 import ./main { play }
 import ./manage { listed }
 import ./people { invited }
+import ./report { told }
+import ./waits { own_waits }
 
 // This fails if a user can see or change what's another's, or use what's only for staff. It finds
 // each export by itself, so only what's meant for everyone is listed.
@@ -14,6 +17,7 @@ test "each route keeps users apart" with scenarios {
     :shared("/_calls/account/join"),
     :shared("/_calls/reset/*"),
     :shared("/_calls/counters/list"),
+    :shared_input("/_calls/waits/*", "counter_id"),
   ])
 }
 
@@ -29,7 +33,18 @@ test "only coordinators can tell what a member's email address is" with scenario
       () => admin.post_call(Server.people.invite("Ann", "ann@example.com", :member)),
       () => admin.post_call(Server.people.invite("Ann", "amy@example.com", :member)),
     )
+
+    try_own_waits(bo, listed("Post office"))
   })
+}
+
+// two_worlds can't make up arguments for these calls, so each outsider sends them in the scene.
+fn try_own_waits(member: TestClient, counter_id: Str) {
+  (first, second) = (told(counter_id, "09:00", "09:20"), told(counter_id, "09:05", "09:20"))
+  member.send(Server.waits.add(first))
+  id = copy own_waits(member)[0].id
+  _ = member.send(Server.waits.correct(id, Edit.of(first, second)))
+  member.send(Server.waits.delete(id, Seen.of(second)))
 }
 
 // List what a lower role may use after `except`, so that a route that's added later is refused too.
@@ -45,7 +60,11 @@ fn set_up_users(name: Str) -> Customer {
   expect signed_out.post("/_calls/sign_out", "").status() == 204
   ((clerk, _), (leaver, leaver_id)) =
     (invited("clerk-{name}", :coordinator), invited("left-{name}", :coordinator))
-  _ = listed("Counter {name}")
+  counter_id = listed("Counter {name}")
+  for member in [copy user, copy leaver] {
+    member.send(Server.waits.add(told(counter_id, "09:00", "09:20")))
+  }
+
   Customer {
     people: [user],
     staff: [copy admin, copy clerk],  // They may see every user's data.

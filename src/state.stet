@@ -3,6 +3,9 @@
 part access
 
 import calls
+import tzdata
+import zone { Zone }
+import server/backend { User }
 import server/members
 import server/saved_state
 import server/store
@@ -25,6 +28,10 @@ pub data Counter {
   hours: Detail,
   zone: Text,
   is_retired: Bool = false,
+}
+
+pub fn Counter.clock(self) -> Zone {
+  tzdata.load(@zone) else panic("a zone's name is checked before it's saved")
 }
 
 pub data WaitIndexes { counter: store.Index<Text> }
