@@ -1,6 +1,7 @@
 import tasks
+import test_tabs { BrowserTab, css, open_tab }
 import server/scenarios { TestClient, anonymous, kill, start }
-import ./account { joined, signed_in }
+import ./account { joined, sign_in_by_form, signed_in }
 import ./counters { Details }
 import ./main { play }
 import ./manage { counter_now, listed, retire }
@@ -95,5 +96,78 @@ test "a wait is saved once, even if the server crashes or its disk fails" {
     kill()
     start([])
     expect own_waits(ann).map(own => copy own.report) == [report]
+  })
+}
+
+// ## Through the page
+
+pub fn fill_in(tab: BrowserTab, joined_at: Str, left_at: Str, ending: Str) {
+  tab.type("Joined the line", joined_at)
+  tab.type("Left the line", left_at)
+  tab.click(ending)
+}
+
+// Returns the first `count` cells of each row in the screen's table.
+pub fn rows(tab: BrowserTab, count: Int) -> List<Text> {
+  cells = tab.texts(css("tbody td:nth-child(-n+{count})"))
+  cells.chunks(count).map(row => row.join(" | "))
+}
+
+test "a visitor signs in to report a wait, and then corrects and deletes it" with test_tabs {
+  play(() => {
+    (post, _, _) = (listed("Post office"), listed("Bank"), joined("ann"))
+    tab = open_tab("/report?counter={post}")
+    sign_in_by_form(tab, "ann", "a-password")
+    fill_in(tab, "08:10", "08:35", "I gave up")
+    tab.click("Report it")
+    expect rows(tab, 5)
+      == ["Post office | Mar 1, 2027 | 8:10 AM to 8:35 AM | at least 25 min | Gave up"]
+
+    tab.click("Correct Post office, Mar 1, 8:10 AM")
+    tab.click("I was served")
+    tab.click("Save")
+    expect rows(tab, 5) == ["Post office | Mar 1, 2027 | 8:10 AM to 8:35 AM | 25 min | Served"]
+
+    tab.click("Correct Post office, Mar 1, 8:10 AM")
+    tab.type("Counter", "Bank")
+    tab.type("Day", "2027-02-27")
+    fill_in(tab, "13:00", "14:05", "I gave up")
+    tab.click("Save")
+    expect rows(tab, 5) == ["Bank | Feb 27, 2027 | 1:00 PM to 2:05 PM | at least 65 min | Gave up"]
+
+    tab.click("Delete Bank, Feb 27, 1:00 PM")
+    tab.click("Delete")
+    expect tab.is_visible("You haven't reported a wait yet.")
+  })
+}
+
+test "a report needs an ending and sensible times, and what was typed stays" with test_tabs {
+  play(() => {
+    (post, ann) = (listed("Post office"), joined("ann"))
+    tab = ann.open_tab("/report?counter={post}")
+    tab.type("Joined the line", "08:30")
+    tab.type("Left the line", "08:40")
+    tab.click("Report it")
+    expect tab.count(css(".field-error")) == 1
+
+    fill_in(tab, "08:30", "08:10", "I was served")
+    tab.click("Report it")
+    expect tab.is_visible("This has to be after you joined, by less than 12 hours.")
+    tab.type("Left the line", "09:30")
+    tab.click("Report it")
+    expect tab.is_visible("That time hasn't come yet.") and tab.value("Joined the line") == "08:30"
+    expect own_waits(ann).is_empty()
+  })
+}
+
+test "a wait is reported once, whatever the network does" with test_tabs {
+  play(() => {
+    (post, ann) = (listed("Post office"), joined("ann"))
+    tab = ann.open_tab("/report?counter={post}")
+    fill_in(tab, "08:10", "08:35", "I was served")
+    tab.set_network(each(:lost_request(1), :lost_reply(1), :repeat(5s)))
+    tab.click("Report it")
+    scenarios.wait(45s)
+    expect own_waits(ann).size == 1 and tab.address() == "/waits"
   })
 }

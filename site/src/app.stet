@@ -8,6 +8,8 @@ import ./manage_screen
 import ./people_screen
 import ./reset_screens
 import ./sign_in { SignInForm }
+import ./wait_forms
+import ./waits_screen
 
 // The page's settings, which an ordinary app leaves as they are.
 const config = site.Config {}

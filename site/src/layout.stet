@@ -49,6 +49,11 @@ view Navigation(me: Profile?) {
     <a href="/" aria-current={if @section == "counters" { "page" }}>
       <Icon name={icons.store}/>"Counters"
     </a>
+    if me is not none {
+      <a href="/waits" aria-current={if @section == "waits" { "page" }}>
+        <Icon name={icons.ticket}/>"My waits"
+      </a>
+    }
     if me?.is_coordinator == true {
       <a href="/manage" aria-current={if @section == "manage" { "page" }}>
         <Icon name={icons.clipboard_list}/>"Manage"

@@ -43,7 +43,7 @@ view ManageScreen() at "/manage" in Layout {
       }
     }
   </data_table.Table>
-  if @table.page_count > 1 { <data_table.Footer table={@table}/> }
+  if @table.records.size > (data_table.Query {}).page_size { <data_table.Footer table={@table}/> }
 
   if @is_adding {
     <NewCounterDialog zones={@zones} on.close={@is_adding = false}/>

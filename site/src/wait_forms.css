@@ -1,0 +1,5 @@
+.pair { display: grid; grid-template-columns: 1fr 1fr; gap: 0.75rem }
+.outcomes { padding: 0; border: 0 }
+
+.choice { padding: 0.75rem; border: 1px solid var(--border); border-radius: var(--radius); cursor: pointer }
+.choice:has(:checked) { border-color: var(--ring); background: var(--selected) }
