@@ -14,6 +14,8 @@ pub type Share = Int where 0 <= it <= everyone
 // Both lists have an item for each minute, from 0 to the longest wait.
 pub data Curve { tallies: List<Tally>, shares: List<Share>, typical: Int? }
 
+pub fn Curve.count(self) -> Int { @tallies.first()?.in_line else 0 }
+
 pub fn estimate(waits: [Observation]) -> Curve {
   claim result.tallies == tally.by_minute(waits) and result.shares.size == result.tallies.size
   claim every minute, share in result.shares { is_estimate(share, result.tallies, minute + 1) }

@@ -19,6 +19,25 @@ fn State.takes_waits(self, counter_id: Str) -> Bool {
   @counters.get(counter_id) is some(counter) and not counter.is_retired
 }
 
+// ## Everyone's waits
+
+// This is all that leaves this module about other people's waits: how long each was, and how it
+// ended.
+pub fn State.observations(
+  self,
+  counter_id: Str,
+  part: DayPart,
+  since: Moment?,
+) -> List<Observation> {
+  clock = @counter(counter_id).clock()
+  @waits
+    .all_with_key(it => it.counter, counter_id)
+    .values()
+    .filter(wait => since is not some(start) or wait.joined >= start)
+    .filter(wait => DayPart.at(clock.to_local(wait.joined).time) == part)
+    .map(wait => Observation { minutes: wait.minutes, outcome: wait.outcome })
+}
+
 // ## A member's own waits
 
 pub fn State.own_waits(self, user: User) -> List<(Text, Wait)> { @waits_of(user.id) }

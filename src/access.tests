@@ -17,6 +17,7 @@ test "each route keeps users apart" with scenarios {
     :shared("/_calls/account/join"),
     :shared("/_calls/reset/*"),
     :shared("/_calls/counters/list"),
+    :shared("/_calls/curves/*"),
     :shared_input("/_calls/waits/*", "counter_id"),
   ])
 }
@@ -35,6 +36,22 @@ test "only coordinators can tell what a member's email address is" with scenario
     )
 
     try_own_waits(bo, listed("Post office"))
+  })
+}
+
+test "nobody else can tell who reported a wait, or on which day and at what time" with scenarios {
+  set_time_limit(5m)
+  two_worlds.run(play, worlds => {
+    (post, admin) = (listed("Post office"), signed_in("admin"))
+    (ann, bo, cy) = (joined("ann"), joined("bo"), invited("cy").0)
+    _ = worlds.secretly_either(
+      owner: ann,
+      outsiders: [cy, admin, anonymous()],
+      () => ann.post_call(Server.waits.add(told(post, "09:00", "09:20"))),
+      () => bo.post_call(Server.waits.add(told(post, "10:15", "10:35", date: "2027-02-25"))),
+    )
+
+    for outsider in [cy, admin] { try_own_waits(outsider, post) }
   })
 }
 

@@ -1,14 +1,19 @@
 // What the server saves, and the rules that it follows. Rows are held in memory, and each change is
 // synced to a log on disk before the reply is sent.
 part access
+part anonymity
 
 import calls
 import tzdata
 import zone { Zone }
-import server/backend { User }
+import server/backend { Now, User }
 import server/members
 import server/saved_state
 import server/store
+import ../share/day_part { DayPart }
+import ../share/period { Period }
+import ../share/tally { Observation }
+import ./curves
 import ./roles { Role }
 import ./wait { Wait }
 
