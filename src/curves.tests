@@ -1,8 +1,10 @@
 import calls { Edit, Seen }
-import server/scenarios { anonymous }
+import test_tabs { css, open_tab }
+import server/scenarios { TestClient, anonymous, becomes_true }
+import ../share/tally { Outcome }
 import ./account { joined }
 import ./main { play }
-import ./manage { listed }
+import ./manage { listed, retire }
 import ./report { told }
 import ./waits { own_waits }
 
@@ -62,5 +64,72 @@ test "a period is whole days on the counter's clock, including today" {
     pictures = Period.all.map(period => visitor_sees(post, period: period))
     expect pictures.map(seen => (seen.morning.count(), seen.afternoon.count()))
       == [(2, 2), (2, 1), (1, 0)]
+  })
+}
+
+// ## Through the page
+
+// Reports waits that began on the hour, each on another day in February.
+fn report_all(member: TestClient, counter_id: Str, hour: Str, waits: [(Int, Outcome)]) {
+  for i, (minutes, outcome) in waits {
+    (left, date) = ("{hour}:{minutes.zero_pad(2)}", "2027-02-{(i + 1).zero_pad(2)}")
+    member.send(Server.waits.add(told(counter_id, "{hour}:00", left, outcome: outcome, date: date)))
+  }
+}
+
+// By hand, the morning's share is 5/6 after 2 minutes, 5/9 after 8, 5/18 after 12, and 0 after 16.
+// So its typical wait is 12. Dropping those who gave up would give 8, and counting them as served,
+// 5. The afternoon's share falls to 2/3 after 10 minutes, and stays there.
+pub fn busy_post_office() -> Text {
+  (post, ann) = (listed("Post office"), joined("ann"))
+  report_all(ann, post, "09", [
+    (2, :served), (4, :gave_up), (5, :gave_up), (8, :served), (12, :served), (16, :served),
+  ])
+  report_all(ann, post, "14", [(10, :served), (15, :gave_up), (20, :gave_up)])
+  post
+}
+
+test "a visitor sees both curves, and a typical wait only for the one that falls to half"
+    with test_tabs {
+  play(() => {
+    tab = open_tab("/counters/{busy_post_office()}")
+    expect tab.texts(css(".summary .part")) == ["Mornings", "Afternoons"]
+    expect tab.texts(css(".headline")) == ["12 min", "No typical wait"]
+    expect tab.texts(css(".basis")) == ["4 served, 2 gave up", "1 served, 2 gave up"]
+    expect tab.count(css(".morning .warning")) == 0 and tab.count(css(".afternoon .warning")) == 1
+
+    expect tab.texts(css(".tick")) == ["0", "5", "10", "15", "20 min"]
+    expect tab.attribute(css(".morning .line"), "d")
+      == "M0 0 H2 V16.7 H8 V44.4 H12 V72.2 H16 V100.0 H16"
+    expect tab.attribute(css(".afternoon .line"), "d") == "M0 0 H10 V33.3 H20"
+    expect tab.attribute(css(".curve.morning svg"), "viewBox") == "0 0 20 100"
+    expect tab.texts(css(".typical")) == ["12 min"] and tab.count(css(".gave-up")) == 4
+  })
+}
+
+test "the typical wait is marked where its curve crosses half, even on a phone" with test_tabs {
+  play(() => {
+    tab = open_tab("/counters/{busy_post_office()}")
+    tab.resize(360, 800)
+    (frame, mark) = (tab.bounding_box(css(".plot")), tab.bounding_box(css(".typical")))
+    expect (mark.x + mark.width / 2.0 - (frame.x + frame.width * 12.0 / 20.0)).abs() < 1.0
+    expect (mark.y - (frame.y + frame.height / 2.0)).abs() < 1.0
+    expect not tab.overflows_horizontally(css("html"))
+  })
+}
+
+test "an open screen follows new reports, the period and the counter's retirement" with test_tabs {
+  play(() => {
+    (post, bo) = (listed("Post office"), joined("bo"))
+    tab = open_tab("/counters/{post}")
+    expect tab.texts(css(".headline")) == ["No reports", "No reports"]
+    bo.send(Server.waits.add(told(post, "13:00", "13:07", date: "2027-01-04")))
+    expect becomes_true(5s, () => tab.texts(css(".headline")) == ["No reports", "7 min"])
+    tab.click("30 days")
+    expect tab.texts(css(".headline")) == ["No reports", "No reports"]
+
+    expect tab.is_visible("Report a wait")
+    retire(post)
+    expect becomes_true(5s, () => not tab.is_visible("Report a wait"))
   })
 }

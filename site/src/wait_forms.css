@@ -1,4 +1,3 @@
-.pair { display: grid; grid-template-columns: 1fr 1fr; gap: 0.75rem }
 .outcomes { padding: 0; border: 0 }
 
 .choice { padding: 0.75rem; border: 1px solid var(--border); border-radius: var(--radius); cursor: pointer }

@@ -1,0 +1,73 @@
+.chart {
+  padding: 0.75rem 1.4rem 1.75rem 2.6rem;
+  color: var(--muted-foreground);
+  font-size: 0.75rem;
+  font-variant-numeric: tabular-nums;
+  white-space: nowrap;
+  print-color-adjust: exact;
+}
+
+.plot { position: relative; height: var(--plot-height, clamp(14rem, 30vw, 20rem)) }
+.level, .level span, .tick, .curve, svg, .gave-up, .typical, .typical span {
+  position: absolute;
+}
+
+.level { inset-inline: 0; border-top: 1px solid var(--border) }
+.level span { right: calc(100% + 0.5rem); translate: 0 -50% }
+.half { border-top: 1px dashed var(--input); color: var(--foreground) }
+.tick { top: calc(100% + 0.4rem); translate: -50% }
+
+/* A curve is cut off where a zoomed axis ends, but with room for the width of its line. */
+.curve { inset: 0 }
+svg { width: 100%; height: 100%; overflow: visible; clip-path: inset(-2px) }
+.area { fill: var(--series); opacity: 0.07 }
+.line {
+  fill: none;
+  stroke: var(--series);
+  stroke-width: var(--line-width);
+  stroke-linejoin: round;
+  vector-effect: non-scaling-stroke;
+}
+
+.gave-up, .key-gave-up {
+  width: 8px;
+  height: 8px;
+  border: 1.5px solid var(--series, currentColor);
+  border-radius: 50%;
+  background: var(--card);
+}
+.gave-up { translate: -50% -50% }
+
+.typical { top: 50%; bottom: 0; border-left: 2px dotted var(--series); margin-left: -1px }
+.typical::before, .key-typical {
+  width: 12px;
+  height: 12px;
+  border-radius: 50%;
+  background: var(--series, currentColor);
+}
+.typical::before { content: ""; position: absolute; translate: -7px -6px; outline: 2px solid var(--card) }
+.typical span {
+  z-index: 1;
+  bottom: 0.25rem;
+  translate: -50%;
+  padding: 0 0.45rem;
+  border-radius: 1rem;
+  background: var(--series);
+  color: var(--card);
+  font-weight: 600;
+}
+
+/* The two labels are at different heights, so that equal waits don't hide each other. */
+.morning .typical span { bottom: 1.6rem }
+
+.legend {
+  display: flex;
+  flex-wrap: wrap;
+  gap: 0.25rem 1.25rem;
+  margin: 0;
+  padding: 0;
+  color: var(--muted-foreground);
+  font-size: 0.85rem;
+}
+.legend li { display: flex; align-items: center; gap: 0.4rem; margin: 0 }
+.key-line { width: 1.1rem; border-top: var(--line-width) solid var(--series) }

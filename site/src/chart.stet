@@ -1,0 +1,58 @@
+// Draws the share of people who are still waiting after each minute.
+import ../../share/day_part { DayPart }
+import ../../share/kaplan_meier { Curve }
+import ./plot { Axis }
+
+// The frame in which `CurveLine`s are drawn. Its text is HTML, so it's the same size on any screen.
+pub view Chart(label: Str, axis: Axis, children: view()) {
+  <div class="chart" role="img" aria-label={label}>
+    <div class="plot">
+      for percent in [100, 75, 50, 25, 0] {
+        <div class="level" class.half={percent == 50} style.bottom="{percent}%">
+          <span>
+            if percent == 50 { "Half" } else { "{percent}%" }
+          </span>
+        </div>
+      }
+      for minute in axis.ticks() {
+        <span class="tick" style.left="{axis.across(minute)}%">
+          if minute == axis.end { "{minute} min" } else { "{minute}" }
+        </span>
+      }
+      children()
+    </div>
+  </div>
+}
+
+pub view CurveLine(curve: Curve, part: DayPart, axis: Axis) {
+  live path = plot.steps(curve.shares)
+
+  if curve.count() > 0 {
+    <div class="curve {part.name}">
+      <svg viewBox="0 0 {axis.end} 100" preserveAspectRatio="none" aria-hidden="true">
+        <path class="area" d="{@path} V100 H0 Z"/>
+        <path class="line" d={@path}/>
+      </svg>
+      for minute, tally in curve.tallies if tally.gave_up > 0 and minute <= axis.end key minute {
+        <span
+          class="gave-up"
+          style.left="{axis.across(minute)}%"
+          style.top="{plot.down(curve.shares[minute])}%"
+        ></span>
+      }
+      if curve.typical is some(typical) and typical <= axis.end {
+        <div class="typical" style.left="{axis.across(typical)}%"><span>"{typical} min"</span></div>
+      }
+    </div>
+  }
+}
+
+pub view Legend(parts: List<DayPart>) {
+  <ul class="legend">
+    for part in parts key part {
+      <li class={part.name}><span class="key-line"></span>{part.label}</li>
+    }
+    <li><span class="key-typical"></span>"Typical wait"</li>
+    <li><span class="key-gave-up"></span>"Someone gave up"</li>
+  </ul>
+}

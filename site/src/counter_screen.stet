@@ -1,0 +1,69 @@
+// One counter's curves, which anyone may see.
+import icons { Icon }
+import ../../share/day_part { DayPart }
+import ../../share/period { Period }
+import ../../src/counters { Counter }
+import ../../src/curves { Picture }
+import ./chart { Chart, CurveLine, Legend }
+import ./layout { Layout }
+import ./plot { Axis, longest_wait }
+import ./summary { Summary }
+import ./wording
+
+view CounterScreen(id: Text, edit period: Period = :all_time) at "/counters/{id}" in Layout {
+  live picture = await Server.curves.one(id, @period)
+
+  <title>{@picture.counter.details.name}</title>
+  <Heading counter={@picture.counter}/>
+  <div class="card stack">
+    <div class="row">
+      <h2>"Typical wait"</h2>
+      <div class="segmented end" role="group" aria-label="Period">
+        for choice in Period.all key choice {
+          <button aria-pressed={choice == @period} on.click={@period = choice}>
+            {choice.label}
+          </button>
+        }
+      </div>
+    </div>
+    <div class="pair">
+      <Summary curve={@picture.morning} part={:morning}/>
+      <Summary curve={@picture.afternoon} part={:afternoon}/>
+    </div>
+  </div>
+  if @picture.morning.count() + @picture.afternoon.count() == 0 {
+    <p class="empty">"There's no curve for this period yet. It starts with the first report."</p>
+  } else {
+    <Curves picture={@picture}/>
+  }
+}
+
+view Heading(counter: Counter) {
+  <header>
+    <hgroup>
+      <h1>{counter.details.name}</h1>
+      <p>{wording.whereabouts(counter.details.address, counter.details.hours)}</p>
+    </hgroup>
+    if not counter.is_retired {
+      <a class="button" href="/report?counter={counter.id}">
+        <Icon name={icons.plus}/>"Report a wait"
+      </a>
+    }
+  </header>
+  if counter.is_retired {
+    <p class="alert">"This counter has been retired, and takes no new waits."</p>
+  }
+}
+
+view Curves(picture: Picture) {
+  live axis = Axis.up_to(max(longest_wait(picture.morning), longest_wait(picture.afternoon)))
+
+  <div class="card stack">
+    <h2>"Share of people still waiting"</h2>
+    <Legend parts={DayPart.all}/>
+    <Chart label={wording.chart_label(picture.morning, picture.afternoon)} axis={@axis}>
+      <CurveLine curve={picture.morning} part={:morning} axis={@axis}/>
+      <CurveLine curve={picture.afternoon} part={:afternoon} axis={@axis}/>
+    </Chart>
+  </div>
+}
