@@ -133,3 +133,22 @@ test "an open screen follows new reports, the period and the counter's retiremen
     expect becomes_true(5s, () => not tab.is_visible("Report a wait"))
   })
 }
+
+test "the first screen has each counter's typical waits, and can be searched" with test_tabs {
+  play(() => {
+    (post, _) = (busy_post_office(), listed("Bank"))
+    retire(listed("Old depot"))
+    tab = open_tab("/")
+    expect tab.texts(css("article h2")) == ["Bank", "Post office"]
+    expect tab.texts(css(".headline")) == ["No reports", "No reports", "12 min", "No typical wait"]
+    expect tab.attribute(css(".afternoon .line"), "d") == "M0 0 H10 V33.3 H20"
+    expect tab.texts(css(".retired a")) == ["Old depot"]
+
+    tab.type("Find a counter", "zoo")
+    expect tab.is_visible("No counter matches “zoo”.")
+    tab.type("Find a counter", "POST")
+    expect tab.texts(css("article h2")) == ["Post office"]
+    tab.click("Post office")
+    expect tab.address() == "/counters/{post}"
+  })
+}

@@ -1,0 +1,23 @@
+h1 { font-size: clamp(1.8rem, 4vw, 2.6rem) }
+input[type=search] { width: 16rem }
+
+.counters {
+  --plot-height: 7rem;
+  display: grid;
+  grid-template-columns: repeat(auto-fill, minmax(min(21rem, 100%), 1fr));
+  gap: 1.25rem;
+}
+
+/* The cards in a row share their lines, so their figures and charts are level. */
+article {
+  position: relative;
+  display: grid;
+  grid-row: span 3;
+  grid-template-rows: subgrid;
+  gap: 0.9rem;
+}
+article:hover { border-color: var(--ring) }
+
+/* The link covers its whole card. */
+h2 a { color: inherit; font-size: 1.35rem; text-decoration: none }
+h2 a::after { content: ""; position: absolute; inset: 0; z-index: 2 }
