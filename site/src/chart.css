@@ -7,7 +7,7 @@
   print-color-adjust: exact;
 }
 
-.plot { position: relative; height: var(--plot-height, clamp(14rem, 30vw, 20rem)) }
+.plot { position: relative; height: clamp(14rem, 28vw, 19rem) }
 .level, .level span, .tick, .curve, svg, .gave-up, .typical, .typical span {
   position: absolute;
 }
@@ -59,6 +59,9 @@ svg { width: 100%; height: 100%; overflow: visible; clip-path: inset(-2px) }
 
 /* The two labels are at different heights, so that equal waits don't hide each other. */
 .morning .typical span { bottom: 1.6rem }
+
+.compact .plot { height: 7rem }
+.compact :is(.gave-up, .typical span) { display: none }
 
 .legend {
   display: flex;

@@ -4,8 +4,8 @@ import ../../share/kaplan_meier { Curve }
 import ./plot { Axis }
 
 // The frame in which `CurveLine`s are drawn. Its text is HTML, so it's the same size on any screen.
-pub view Chart(label: Str, axis: Axis, children: view()) {
-  <div class="chart" role="img" aria-label={label}>
+pub view Chart(label: Str, axis: Axis, children: view(), is_small: Bool = false) {
+  <div class="chart" class.compact={is_small} role="img" aria-label={label}>
     <div class="plot">
       for percent in [100, 75, 50, 25, 0] {
         <div class="level" class.half={percent == 50} style.bottom="{percent}%">

@@ -15,27 +15,30 @@ view CounterScreen(id: Text, edit period: Period = :all_time) at "/counters/{id}
 
   <title>{@picture.counter.details.name}</title>
   <Heading counter={@picture.counter}/>
-  <div class="card stack">
-    <div class="row">
-      <h2>"Typical wait"</h2>
-      <div class="segmented end" role="group" aria-label="Period">
+  <div class="picture">
+    <div class="card stack">
+      <div class="segmented" role="group" aria-label="Period">
         for choice in Period.all key choice {
           <button aria-pressed={choice == @period} on.click={@period = choice}>
             {choice.label}
           </button>
         }
       </div>
+      <div class="pair">
+        <Summary curve={@picture.morning} part={:morning}/>
+        <Summary curve={@picture.afternoon} part={:afternoon}/>
+      </div>
+      <small class="muted">
+        "If you stay for the typical wait, you have at least an even chance of being served. "
+        "A morning wait is one that began before noon."
+      </small>
     </div>
-    <div class="pair">
-      <Summary curve={@picture.morning} part={:morning}/>
-      <Summary curve={@picture.afternoon} part={:afternoon}/>
-    </div>
+    if @picture.morning.count() + @picture.afternoon.count() == 0 {
+      <p class="empty">"There's no curve for this period yet. It starts with the first report."</p>
+    } else {
+      <Curves picture={@picture}/>
+    }
   </div>
-  if @picture.morning.count() + @picture.afternoon.count() == 0 {
-    <p class="empty">"There's no curve for this period yet. It starts with the first report."</p>
-  } else {
-    <Curves picture={@picture}/>
-  }
 }
 
 view Heading(counter: Counter) {

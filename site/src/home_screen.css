@@ -1,8 +1,7 @@
 h1 { font-size: clamp(1.8rem, 4vw, 2.6rem) }
-input[type=search] { width: 16rem }
+.search { flex: 0 1 17rem }
 
 .counters {
-  --plot-height: 7rem;
   display: grid;
   grid-template-columns: repeat(auto-fill, minmax(min(21rem, 100%), 1fr));
   gap: 1.25rem;

@@ -19,15 +19,17 @@ view Home(edit search: Text = "") at "/" in Layout {
   <header>
     <hgroup>
       <h1>"How long is the wait, honestly?"</h1>
-      <p>"Typical waits from the people who stood in line, counting the ones who gave up."</p>
+      <p>"Each curve is the share of people still waiting, and counts those who gave up."</p>
     </hgroup>
     if not @pictures.is_empty() {
-      <input
-        type="search"
-        aria-label="Find a counter"
-        placeholder="Find a counter"
-        value={edit @search}
-      />
+      <div class="search">
+        <input
+          type="search"
+          aria-label="Find a counter"
+          placeholder="Find a counter"
+          value={edit @search}
+        />
+      </div>
     }
   </header>
   if @pictures.is_empty() {
@@ -81,7 +83,11 @@ view CounterCard(picture: Picture) {
     if picture.morning.count() + picture.afternoon.count() == 0 {
       <p class="empty">"Been here? Yours would be the first report."</p>
     } else {
-      <Chart label={wording.chart_label(picture.morning, picture.afternoon)} axis={@axis}>
+      <Chart
+        label={wording.chart_label(picture.morning, picture.afternoon)}
+        axis={@axis}
+        is_small={true}
+      >
         <CurveLine curve={picture.morning} part={:morning} axis={@axis}/>
         <CurveLine curve={picture.afternoon} part={:afternoon} axis={@axis}/>
       </Chart>
