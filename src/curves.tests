@@ -6,7 +6,7 @@ import ./account { joined }
 import ./main { play }
 import ./manage { listed, retire }
 import ./report { told }
-import ./waits { own_waits }
+import ./waits { own_waits, rows }
 
 with scenarios
 
@@ -150,5 +150,44 @@ test "the first screen has each counter's typical waits, and can be searched" wi
     expect tab.texts(css("article h2")) == ["Post office"]
     tab.click("Post office")
     expect tab.address() == "/counters/{post}"
+  })
+}
+
+test "a visitor reads the curves at any minute, and the counts behind them" with test_tabs {
+  play(() => {
+    tab = open_tab("/counters/{busy_post_office()}")
+    tab.type("Minutes in line", "8")
+    expect tab.texts(css(".readout > *"))
+      == ["After 8 minutes", "Mornings: 56% still waiting", "Afternoons: 100% still waiting"]
+    tab.type("Minutes in line", "20")
+    expect tab.texts(css(".readout span"))
+      == ["Mornings: 0% still waiting", "Afternoons: 67% still waiting"]
+
+    expect rows(tab, 5) == [
+      "2 | 6 | 1 | 0 | 83%",
+      "4 | 5 | 0 | 1 | 83%",
+      "5 | 4 | 0 | 1 | 83%",
+      "8 | 3 | 1 | 0 | 56%",
+      "12 | 2 | 1 | 0 | 28%",
+      "16 | 1 | 1 | 0 | 0%",
+    ]
+    tab.click("Afternoons")
+    expect rows(tab, 5) == ["10 | 3 | 1 | 0 | 67%", "15 | 2 | 0 | 1 | 67%", "20 | 1 | 0 | 1 | 67%"]
+  })
+}
+
+test "nothing is guessed past the longest wait, and a long axis can be zoomed" with test_tabs {
+  play(() => {
+    post = listed("Post office")
+    joined("ann").send(Server.waits.add(told(post, "09:00", "11:05", outcome: :gave_up)))
+    tab = open_tab("/counters/{post}")
+    tab.type("Minutes in line", "126")
+    expect tab.texts(css(".readout span"))
+      == ["Mornings: nobody stayed this long", "Afternoons: no reports"]
+
+    tab.click("First hour only")
+    expect tab.texts(css(".tick")).last() == "60 min" and tab.count(css(".gave-up")) == 0
+    tab.hover(css(".plot"))
+    expect tab.is_visible("After 30 minutes")
   })
 }

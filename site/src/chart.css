@@ -8,7 +8,7 @@
 }
 
 .plot { position: relative; height: clamp(14rem, 28vw, 19rem) }
-.level, .level span, .tick, .curve, svg, .gave-up, .typical, .typical span {
+.level, .level span, .tick, .curve, svg, .gave-up, .typical, .typical span, .cursor {
   position: absolute;
 }
 
@@ -16,6 +16,7 @@
 .level span { right: calc(100% + 0.5rem); translate: 0 -50% }
 .half { border-top: 1px dashed var(--input); color: var(--foreground) }
 .tick { top: calc(100% + 0.4rem); translate: -50% }
+.cursor { inset-block: 0; border-left: 1px solid var(--foreground); opacity: 0.5 }
 
 /* A curve is cut off where a zoomed axis ends, but with room for the width of its line. */
 .curve { inset: 0 }

@@ -4,9 +4,9 @@ import ../../share/kaplan_meier { Curve }
 import ./plot { Axis }
 
 // The frame in which `CurveLine`s are drawn. Its text is HTML, so it's the same size on any screen.
-pub view Chart(label: Str, axis: Axis, children: view(), is_small: Bool = false) {
+pub view Chart(label: Str, axis: Axis, children: view(), is_small: Bool = false, on.point: Int) {
   <div class="chart" class.compact={is_small} role="img" aria-label={label}>
-    <div class="plot">
+    <div class="plot" on.pointermove={on.point(axis.minute_at(event.x / event.width))}>
       for percent in [100, 75, 50, 25, 0] {
         <div class="level" class.half={percent == 50} style.bottom="{percent}%">
           <span>
@@ -45,6 +45,10 @@ pub view CurveLine(curve: Curve, part: DayPart, axis: Axis) {
       }
     </div>
   }
+}
+
+pub view Cursor(minute: Int, axis: Axis) {
+  <div class="cursor" style.left="{axis.across(minute)}%"></div>
 }
 
 pub view Legend(parts: List<DayPart>) {

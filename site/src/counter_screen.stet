@@ -1,17 +1,17 @@
 // One counter's curves, which anyone may see.
 import icons { Icon }
-import ../../share/day_part { DayPart }
 import ../../share/period { Period }
 import ../../src/counters { Counter }
-import ../../src/curves { Picture }
-import ./chart { Chart, CurveLine, Legend }
+import ../../src/curves
+import ./explorer { Explorer }
 import ./layout { Layout }
-import ./plot { Axis, longest_wait }
+import ./minute_table { MinuteTables }
 import ./summary { Summary }
 import ./wording
 
 view CounterScreen(id: Text, edit period: Period = :all_time) at "/counters/{id}" in Layout {
   live picture = await Server.curves.one(id, @period)
+  live is_empty = @picture.morning.count() + @picture.afternoon.count() == 0
 
   <title>{@picture.counter.details.name}</title>
   <Heading counter={@picture.counter}/>
@@ -33,12 +33,15 @@ view CounterScreen(id: Text, edit period: Period = :all_time) at "/counters/{id}
         "A morning wait is one that began before noon."
       </small>
     </div>
-    if @picture.morning.count() + @picture.afternoon.count() == 0 {
+    if @is_empty {
       <p class="empty">"There's no curve for this period yet. It starts with the first report."</p>
     } else {
-      <Curves picture={@picture}/>
+      <Explorer morning={@picture.morning} afternoon={@picture.afternoon}/>
     }
   </div>
+  if not @is_empty {
+    <MinuteTables morning={@picture.morning} afternoon={@picture.afternoon}/>
+  }
 }
 
 view Heading(counter: Counter) {
@@ -56,17 +59,4 @@ view Heading(counter: Counter) {
   if counter.is_retired {
     <p class="alert">"This counter has been retired, and takes no new waits."</p>
   }
-}
-
-view Curves(picture: Picture) {
-  live axis = Axis.up_to(max(longest_wait(picture.morning), longest_wait(picture.afternoon)))
-
-  <div class="card stack">
-    <h2>"Share of people still waiting"</h2>
-    <Legend parts={DayPart.all}/>
-    <Chart label={wording.chart_label(picture.morning, picture.afternoon)} axis={@axis}>
-      <CurveLine curve={picture.morning} part={:morning} axis={@axis}/>
-      <CurveLine curve={picture.afternoon} part={:afternoon} axis={@axis}/>
-    </Chart>
-  </div>
 }

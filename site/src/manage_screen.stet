@@ -7,6 +7,7 @@ import ../../src/counters { Counter }
 import ../../src/manage
 import ./counter_forms { CounterEditor, NewCounterDialog }
 import ./layout { Layout }
+import ./pages { Pages }
 
 const columns = [
   data_table.column("details.name", "Counter", cell_class: "wrap"),
@@ -43,7 +44,7 @@ view ManageScreen() at "/manage" in Layout {
       }
     }
   </data_table.Table>
-  if @table.records.size > (data_table.Query {}).page_size { <data_table.Footer table={@table}/> }
+  <Pages table={@table}/>
 
   if @is_adding {
     <NewCounterDialog zones={@zones} on.close={@is_adding = false}/>

@@ -14,6 +14,10 @@ pub fn Axis.ticks(self) -> List<Int> { List.filled_by(@end / @step + 1, i => i *
 // How far a minute is from the chart's left edge, in percent.
 pub fn Axis.across(self, minute: Int) -> F64 { F64(minute) * 100.0 / F64(@end) }
 
+pub fn Axis.minute_at(self, fraction_across: F64) -> Int {
+  (fraction_across * F64(@end)).round().to_int_clamped(0, @end)
+}
+
 // How far a share is from the chart's top, in percent.
 pub fn down(share: Share) -> F64 { F64(everyone - share) / 10_000.0 }
 

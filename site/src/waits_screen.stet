@@ -7,6 +7,7 @@ import widgets/dialog
 import ../../src/counters
 import ../../src/waits { OwnWait }
 import ./layout { Layout }
+import ./pages { Pages }
 import ./wait_forms { WaitEditor }
 import ./wording
 
@@ -48,7 +49,7 @@ view MyWaits() at "/waits" in Layout {
       }
     }
   </data_table.Table>
-  if @table.records.size > (data_table.Query {}).page_size { <data_table.Footer table={@table}/> }
+  <Pages table={@table}/>
 
   for wait in @mine if wait.id == @editing_id {
     <WaitEditor wait={wait} listed={@listed} on.close={@editing_id = none}/>

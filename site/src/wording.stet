@@ -1,5 +1,5 @@
 // How figures are put into words.
-import ../../share/kaplan_meier { Curve }
+import ../../share/kaplan_meier { Curve, Share, everyone, half }
 import ../../share/tally { Outcome }
 
 // A curve with fewer waits than this comes with a warning.
@@ -34,4 +34,23 @@ pub fn endings(curve: Curve) -> Text {
 pub fn chart_label(morning: Curve, afternoon: Curve) -> Text {
   typical = "Mornings: {typical_wait(morning)}. Afternoons: {typical_wait(afternoon)}."
   "The share still waiting after each minute, with the typical wait marked. {typical}"
+}
+
+// Plain rounding could show 50% for a curve that has no typical wait.
+pub fn percent(share: Share) -> Text {
+  rounded = (share + 5_000) / 10_000
+  match rounded {
+    0 if share > 0 => "under 1%"
+    50 if share < half => "just under 50%"
+    50 if share > half => "just over 50%"
+    100 if share < everyone => "over 99%"
+    else => "{rounded}%"
+  }
+}
+
+// After the longest wait, the share is only known if it had reached 0.
+pub fn still_waiting(curve: Curve, minute: Int) -> Text {
+  last = curve.shares.last() else return "no reports"
+  if minute >= curve.shares.size and last > 0 { return "nobody stayed this long" }
+  "{percent(curve.shares.get(minute) else last)} still waiting"
 }
