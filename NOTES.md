@@ -36,3 +36,4 @@
 - A retired counter keeps its curves, and its waits can still be corrected or deleted.
 - No two counters have the same name, whatever its case.
 - A disabled member's waits still count.
+- A member has one timer at most, and it counts only once it's finished. One that has run for 12 hours, or whose counter has been retired, can only be discarded.

@@ -89,3 +89,15 @@ fn State.waits_of(self, member_id: Str) -> List<(Text, Wait)> {
 fn State.overlaps_another(self, member_id: Str, id: Str, wait: Wait) -> Bool {
   @waits_of(member_id).any(((other_id, other)) => other_id != id and wait.overlaps(other))
 }
+
+// ## A member's own timer
+
+pub fn State.own_timer(self, user: User) -> Timer? { @timers.get(user.id) }
+
+// It starts on the minute, so it gives the same wait as reading the clock twice would.
+pub fn State.start_timer(edit self, tx: saved_state.Tx, counter_id: Str) {
+  @check_takes_waits(counter_id)
+  @timers.put(tx.user_id, Timer { counter_id, joined: tx.now.round_down(1m) })
+}
+
+pub fn State.stop_timer(edit self, tx: saved_state.Tx) { @timers.remove(tx.user_id) }

@@ -7,6 +7,7 @@ import ./main { play }
 import ./manage { listed }
 import ./people { invited }
 import ./report { told }
+import ./timer { started }
 import ./waits { own_waits }
 
 // This fails if a user can see or change what's another's, or use what's only for staff. It finds
@@ -19,6 +20,7 @@ test "each route keeps users apart" with scenarios {
     :shared("/_calls/counters/list"),
     :shared("/_calls/curves/*"),
     :shared_input("/_calls/waits/*", "counter_id"),
+    :shared_input("/_calls/timer/start", "counter_id"),
   ])
 }
 
@@ -55,13 +57,30 @@ test "nobody else can tell who reported a wait, or on which day and at what time
   })
 }
 
-// two_worlds can't make up arguments for these calls, so each outsider sends them in the scene.
+test "nobody else can tell that a member is in line" with scenarios {
+  set_time_limit(5m)
+  two_worlds.run(play, worlds => {
+    (post, admin, ann, (bo, _)) =
+      (listed("Post office"), signed_in("admin"), joined("ann"), invited("bo"))
+    _ = worlds.secretly(
+      owner: ann,
+      outsiders: [bo, admin, anonymous()],
+      () => ann.post_call(Server.timer.start(post)),
+    )
+
+    for outsider in [bo, admin] { try_own_waits(outsider, post) }
+  })
+}
+
+// The tests in this file can't make up arguments for these calls, so their scenes send them.
 fn try_own_waits(member: TestClient, counter_id: Str) {
   (first, second) = (told(counter_id, "09:00", "09:20"), told(counter_id, "09:05", "09:20"))
   member.send(Server.waits.add(first))
   id = copy own_waits(member)[0].id
   _ = member.send(Server.waits.correct(id, Edit.of(first, second)))
   member.send(Server.waits.delete(id, Seen.of(second)))
+  member.send(Server.timer.discard(started(member, counter_id)))
+  _ = member.send(Server.timer.finish(started(member, counter_id), :served))
 }
 
 // List what a lower role may use after `except`, so that a route that's added later is refused too.
@@ -79,7 +98,8 @@ fn set_up_users(name: Str) -> Customer {
     (invited("clerk-{name}", :coordinator), invited("left-{name}", :coordinator))
   counter_id = listed("Counter {name}")
   for member in [copy user, copy leaver] {
-    member.send(Server.waits.add(told(counter_id, "09:00", "09:20")))
+    try_own_waits(member, counter_id)
+    _ = started(member, counter_id)
   }
 
   Customer {

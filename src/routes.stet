@@ -9,6 +9,7 @@ import ./manage
 import ./people
 import ./reset
 import ./state { database }
+import ./timer
 import ./waits
 
 // To keep one user from filling the server, add `calls_per_tenant` (`stet doc OVERLOAD`).
@@ -26,6 +27,7 @@ pub fn add(edit router: backend.Router) {
   manage.add_routes(edit router)
   people.add_routes(edit router)
   reset.add_routes(edit router)
+  timer.add_routes(edit router)
   waits.add_routes(edit router)
   backend.add_sign_out(edit router, database)
   router.background(() => account_mail.send_codes(database))

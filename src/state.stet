@@ -39,6 +39,9 @@ pub fn Counter.clock(self) -> Zone {
   tzdata.load(@zone) else panic("a zone's name is checked before it's saved")
 }
 
+// A wait that hasn't ended yet.
+pub data Timer { counter_id: Text, joined: Moment }
+
 pub data WaitIndexes { counter: store.Index<Text> }
 
 pub WaitIndexes is store.Indexes<Text, Wait> {
@@ -59,6 +62,7 @@ pub type State {
   // The member who reported each wait, by the wait's id. A `Private` row wouldn't do, since any
   // code can read its owner, and here the owner is the secret.
   reporters: store.Table<Text, Text, store.InMemory, ReporterIndexes> = store.Table(),
+  timers: store.Table<Text, Timer> = store.Table(),  // by member id
 }
 
 pub State is store.Tables
@@ -83,7 +87,7 @@ pub State is saved_state.Stored {
   // This runs after every change, whichever mutation, job or sign-up made it. If a rule is broken,
   // nothing is saved.
   fn rules(before: State, after: State, edit tx: saved_state.Tx) {
-    State { names, counters, waits, reporters } = after
+    State { names, counters, waits, reporters, timers } = after
     is_coordinator = tx.role >= Role.coordinator.rank()
 
     only_own_name = names.all_changes(before.names, (member_id, _, _) => member_id == tx.user_id)
@@ -136,6 +140,10 @@ pub State is saved_state.Stored {
     })
 
     tx.guard_rule("a member's waits at one counter never overlap", are_apart)
+
+    only_own_timer = timers.all_changes(before.timers, (member_id, _, _) => member_id == tx.user_id)
+    kept_own_timer = tx.keeps_rule("only its member can start or stop a timer", only_own_timer)
+    proved require kept_own_timer
   }
 
   fn invariants(before: State, after: State, edit checks: saved_state.Checks) {

@@ -99,3 +99,10 @@ test "a wait and its reporter are saved and deleted together" {
   expect broken_rule("ann", :member, db => db.waits.remove("1")) == rule
   expect broken_rule("ann", :member, db => db.reporters.remove("1")) == rule
 }
+
+test "only its member can start or stop a timer" {
+  timer = Timer { counter_id: "post", joined: noon }
+  expect broken_rule("ann", :member, db => db.timers.put("ann", timer)) is none
+  expect broken_rule("bo", :admin, db => db.timers.put("ann", timer))
+    == "only its member can start or stop a timer"
+}

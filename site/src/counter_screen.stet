@@ -1,20 +1,23 @@
 // One counter's curves, which anyone may see.
 import icons { Icon }
 import ../../share/period { Period }
+import ../../src/account
 import ../../src/counters { Counter }
 import ../../src/curves
 import ./explorer { Explorer }
 import ./layout { Layout }
 import ./minute_table { MinuteTables }
 import ./summary { Summary }
+import ./timer_bar { StartButton }
 import ./wording
 
 view CounterScreen(id: Text, edit period: Period = :all_time) at "/counters/{id}" in Layout {
   live picture = await Server.curves.one(id, @period)
+  live me = await Server.account.me()
   live is_empty = @picture.morning.count() + @picture.afternoon.count() == 0
 
   <title>{@picture.counter.details.name}</title>
-  <Heading counter={@picture.counter}/>
+  <Heading counter={@picture.counter} is_member={@me is not none}/>
   <div class="picture">
     <div class="card stack">
       <div class="segmented" role="group" aria-label="Period">
@@ -44,7 +47,7 @@ view CounterScreen(id: Text, edit period: Period = :all_time) at "/counters/{id}
   }
 }
 
-view Heading(counter: Counter) {
+view Heading(counter: Counter, is_member: Bool) {
   <header>
     <hgroup>
       <h1>{counter.details.name}</h1>
@@ -54,6 +57,7 @@ view Heading(counter: Counter) {
       <a class="button" href="/report?counter={counter.id}">
         <Icon name={icons.plus}/>"Report a wait"
       </a>
+      if is_member { <StartButton counter_id={counter.id}/> }
     }
   </header>
   if counter.is_retired {

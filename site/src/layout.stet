@@ -7,6 +7,7 @@ import widgets/menus
 import widgets/toasts
 import ../../src/account { Profile }
 import ./sign_in { SignInAgain }
+import ./timer_bar { TimerBar }
 
 // Goes around every screen.
 pub view Layout(children: view()) {
@@ -30,7 +31,10 @@ pub view Layout(children: view()) {
         }
       </div>
     </header>
-    <main class="flow">children()</main>
+    <main class="flow">
+      if @me is not none { <TimerBar/> }
+      children()
+    </main>
     <dialog.ConfirmDialog/>
     <toasts.ToastList/>
   </div>
