@@ -191,3 +191,17 @@ test "nothing is guessed past the longest wait, and a long axis can be zoomed" w
     expect tab.is_visible("After 30 minutes")
   })
 }
+
+test "the worked example follows who is served and who gives up" with test_tabs {
+  play(() => {
+    tab = open_tab("/")
+    tab.click("How it works")
+    expect tab.attribute(css(".line"), "d") == "M0 0 H2 V16.7 H5 V33.3 H14 V66.7 H19 V100.0 H19"
+    expect tab.texts(css(".verdict"))
+      == ["The typical wait is 14 min. Without those who gave up, it would seem to be 5."]
+
+    for minutes in [14, 19] { tab.click("Gave up after {minutes} min") }
+    expect tab.is_visible("The curve never falls to half, so there's no typical wait.")
+    expect tab.count(css(".typical")) == 0
+  })
+}

@@ -6,6 +6,7 @@ import ./account_screen
 import ./counter_screen
 import ./home_screen
 import ./manage_screen
+import ./method_screen
 import ./people_screen
 import ./reset_screens
 import ./sign_in { SignInForm }

@@ -66,6 +66,9 @@ view Navigation(me: Profile?) {
         <Icon name={icons.users}/>"People"
       </a>
     }
+    <a href="/how-it-works" aria-current={if @section == "how-it-works" { "page" }}>
+      <Icon name={icons.lightbulb}/>"How it works"
+    </a>
   </nav>
 }
 

@@ -1,0 +1,106 @@
+// Explains the curves with a made-up line, which goes through the same code as the real ones.
+import ../../share/day_part { DayPart }
+import ../../share/kaplan_meier { estimate }
+import ../../share/tally { Observation, Outcome }
+import ./chart { Chart, CurveLine, Legend }
+import ./layout { Layout }
+import ./plot { Axis }
+import ./wording
+
+const example: List<Observation> = [
+  Observation { minutes: 2, outcome: :served },
+  Observation { minutes: 5, outcome: :served },
+  Observation { minutes: 8, outcome: :gave_up },
+  Observation { minutes: 11, outcome: :gave_up },
+  Observation { minutes: 14, outcome: :served },
+  Observation { minutes: 19, outcome: :served },
+]
+
+view MethodScreen() at "/how-it-works" in Layout {
+  <title>"How it works"</title>
+  <header>
+    <hgroup>
+      <h1>"Giving up still counts"</h1>
+      <p>"Ask only the people who were served, and a slow line looks quick."</p>
+    </hgroup>
+  </header>
+  <Example/>
+  <div class="columns">
+    <section>
+      <h2>"The curve"</h2>
+      <p>
+        "It shows the share of people who would still be waiting after each minute, if nobody walked away. "
+        "Someone who gave up counts as having waited at least that long, and never as served. "
+        "This is the Kaplan-Meier method."
+      </p>
+    </section>
+    <section>
+      <h2>"The typical wait"</h2>
+      <p>
+        "It's the first minute at which the curve falls to half. "
+        "If so many people gave up that the curve never gets there, we don't state one."
+      </p>
+    </section>
+    <section>
+      <h2>"What it can't know"</h2>
+      <p>
+        "It assumes that those who gave up would have been served as soon as those who stayed. "
+        "If people leave because they can see that the line is long, real waits are longer."
+      </p>
+    </section>
+    <section>
+      <h2>"What others see"</h2>
+      <p>
+        "They see how long a wait was, how it ended, and whether it was in a morning or an afternoon. "
+        "Nobody else is shown that it was yours, not even a coordinator."
+      </p>
+    </section>
+  </div>
+}
+
+view Example() {
+  var waits = example
+  live curve = estimate(@waits)
+  live axis = Axis.up_to(20)
+
+  <div class="card columns">
+    <div class="stack">
+      <h2>"Try it: six people in a line"</h2>
+      for i, wait in @waits key i {
+        <div class="row">
+          "After {wait.minutes} min"
+          <div class="segmented end">
+            for outcome in Outcome.all key outcome {
+              <button
+                aria-label="{wording.outcome(outcome)} after {wait.minutes} min"
+                aria-pressed={outcome == wait.outcome}
+                on.click={@waits[i].outcome = outcome}
+              >
+                {wording.outcome(outcome)}
+              </button>
+            }
+          </div>
+        </div>
+      }
+      <p class="alert primary verdict" role="status">{verdict(@waits)}</p>
+    </div>
+    <div class="stack wide">
+      <Legend parts={List<DayPart>()}/>
+      <Chart label="The share of the six who are still waiting after each minute" axis={@axis}>
+        <CurveLine curve={@curve} part={:morning} axis={@axis}/>
+      </Chart>
+    </div>
+  </div>
+}
+
+fn verdict(waits: [Observation]) -> Text {
+  typical =
+    estimate(waits).typical else return "The curve never falls to half, so there's no typical wait."
+
+  only_served = estimate(waits.filter(wait => wait.outcome is :served))
+  if only_served.typical is some(flattering) and flattering != typical {
+    return "The typical wait is {typical} min. Without those who gave up, it would seem to be {flattering}."
+  }
+
+  "The typical wait is {typical} min."
+}
