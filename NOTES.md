@@ -30,7 +30,7 @@
 - If one person is served in the minute that another gives up, both count as in line for that minute.
 - A curve ends at the longest wait that was reported, and says nothing about later minutes unless it has reached 0.
 - A percentage is never rounded to 0%, 50% or 100%. It reads "just over 50%", for example.
-- The first screen's curves cover all time. A counter's own screen can narrow them to the last 30 or 90 days, including today.
+- The first screen lists counters by name, with those that have no reports last. Its curves cover all time. A counter's own screen can narrow them to the last 30 or 90 days, including today.
 - Times are those on the counter's clock. A leaving time that's before the joining time means the next day, and a time that the clock shows twice means the earliest that fits.
 - A wait lasts less than 12 hours, and can be reported for up to 365 days. After that its member can still delete it, or correct how it ended.
 - A retired counter keeps its curves, and its waits can still be corrected or deleted.

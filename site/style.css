@@ -12,6 +12,8 @@
 .afternoon { --series: light-dark(#27609f, #82b6f2); --line-width: 2px }
 
 .pair { display: grid; grid-template-columns: 1fr 1fr; align-items: start; gap: 0.75rem }
+hgroup { overflow-wrap: anywhere }
+.unbroken { white-space: nowrap }
 .account-name { max-width: 10rem; overflow: hidden; text-overflow: ellipsis }
 .one-form { --gap: 1.25rem; width: 100%; max-width: 34rem; margin-inline: auto }
 

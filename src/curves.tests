@@ -139,8 +139,8 @@ test "the first screen has each counter's typical waits, and can be searched" wi
     (post, _) = (busy_post_office(), listed("Bank"))
     retire(listed("Old depot"))
     tab = open_tab("/")
-    expect tab.texts(css("article h2")) == ["Bank", "Post office"]
-    expect tab.texts(css(".headline")) == ["No reports", "No reports", "12 min", "No typical wait"]
+    expect tab.texts(css("article h2")) == ["Post office", "Bank"]
+    expect tab.texts(css(".headline")) == ["12 min", "No typical wait", "No reports", "No reports"]
     expect tab.attribute(css(".afternoon .line"), "d") == "M0 0 H10 V33.3 H20"
     expect tab.texts(css(".retired a")) == ["Old depot"]
 

@@ -1,5 +1,6 @@
 h1 { font-size: clamp(1.8rem, 4vw, 2.6rem) }
-.search { flex: 0 1 17rem }
+header hgroup { flex-grow: 99 }
+.search { display: grid; flex: 1 1 17rem }
 
 .counters {
   display: grid;
@@ -15,6 +16,7 @@ article {
   grid-template-rows: subgrid;
   gap: 0.9rem;
 }
+article > * { min-width: 0; margin-block: 0 }
 article:hover { border-color: var(--ring) }
 
 /* The link covers its whole card. */

@@ -14,6 +14,7 @@ view Home(edit search: Text = "") at "/" in Layout {
   live pictures = await Server.curves.overview()
   live me = await Server.account.me()
   live found = @pictures.filter(picture => is_match(picture.counter.details, @search))
+  live in_use = @found.filter(picture => not picture.counter.is_retired).sorted_by(has_no_reports)
   live retired = @found.filter(picture => picture.counter.is_retired)
 
   <header>
@@ -38,7 +39,7 @@ view Home(edit search: Text = "") at "/" in Layout {
     <p class="empty">"No counter matches “{@search}”."</p>
   }
   <div class="counters">
-    for picture in @found if not picture.counter.is_retired key picture.counter.id {
+    for picture in @in_use key picture.counter.id {
       <CounterCard picture={picture}/>
     }
   </div>
@@ -50,6 +51,10 @@ view Home(edit search: Text = "") at "/" in Layout {
       }
     </p>
   }
+}
+
+fn has_no_reports(picture: Picture) -> Bool {
+  picture.morning.count() + picture.afternoon.count() == 0
 }
 
 fn is_match(details: Details, search: Str) -> Bool {
@@ -80,7 +85,7 @@ view CounterCard(picture: Picture) {
       <Summary curve={picture.morning} part={:morning}/>
       <Summary curve={picture.afternoon} part={:afternoon}/>
     </div>
-    if picture.morning.count() + picture.afternoon.count() == 0 {
+    if has_no_reports(picture) {
       <p class="empty">"Been here? Yours would be the first report."</p>
     } else {
       <Chart

@@ -63,7 +63,7 @@ view Example() {
   live curve = estimate(@waits)
   live axis = Axis.up_to(20)
 
-  <div class="card columns">
+  <div class="card columns" style.column-gap="2.5rem">
     <div class="stack">
       <h2>"Try it: six people in a line"</h2>
       for i, wait in @waits key i {
@@ -85,6 +85,7 @@ view Example() {
       <p class="alert primary verdict" role="status">{verdict(@waits)}</p>
     </div>
     <div class="stack wide">
+      <h2>"Share of people still waiting"</h2>
       <Legend parts={List<DayPart>()}/>
       <Chart label="The share of the six who are still waiting after each minute" axis={@axis}>
         <CurveLine curve={@curve} part={:morning} axis={@axis}/>

@@ -13,7 +13,7 @@ pub view Summary(curve: Curve, part: DayPart) {
     if curve.count() > 0 {
       <small class="basis muted">{wording.endings(curve)}</small>
       if curve.typical is none {
-        <small class="muted">"It never falls to half"</small>
+        <small class="muted">"Curve stays above half"</small>
       }
       if curve.count() < wording.enough_waits {
         <small class="warning">"Too few to rely on"</small>

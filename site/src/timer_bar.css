@@ -3,7 +3,7 @@ aside {
   flex-wrap: wrap;
   align-items: center;
   gap: 0.5rem 1rem;
-  margin-bottom: 0.75rem;
+  margin-bottom: 1.75rem;
   padding: 0.75rem 1rem;
   border: 1px solid var(--ring);
   border-radius: var(--radius);
@@ -11,7 +11,7 @@ aside {
 }
 
 .elapsed { font: 600 1.75rem/1 var(--font-heading) }
-p { flex: 1 1 10rem; margin: 0 }
+p { flex: 1 1 10rem; max-width: none; margin: 0 }
 
 /* Both endings look alike, so that neither seems to be the right answer. */
 .ending { background: var(--primary); color: var(--primary-foreground) }

@@ -109,6 +109,6 @@ view WaitFields(edit report: Draft<Report>, choices: List<Counter>) {
         <input type="radio" value="gave_up" checked={edit @report.outcome}/>"I gave up"
       </label>
     </div>
-    <small class="muted">"You leave the line when your turn comes, or when you walk away."</small>
+    <small class="muted">"You leave the line when your turn comes, or you walk away."</small>
   </fieldset>
 }

@@ -16,7 +16,7 @@ const columns = [
   data_table.column("report.date", "Date"),
   data_table.column("report.joined", "In line"),
   data_table.column("minutes", "Wait"),
-  data_table.column("report.outcome", "Ending", cell_class: "card-top"),
+  data_table.column("report.outcome", "Ending"),
   data_table.actions_column("Actions", width: 170),
 ]
 
@@ -40,7 +40,10 @@ view MyWaits() at "/waits" in Layout {
       match field {
         "counter_name" => <a href="/counters/{report.counter_id}">{wait.counter_name}</a>
         "report.date" => "{locale.date(report.date)}"
-        "report.joined" => "{locale.time(report.joined)} to {locale.time(report.left)}"
+        "report.joined" => <span>
+          "{locale.time(report.joined)} to "
+          <span class="unbroken">{locale.time(report.left)}</span>
+        </span>
         "minutes" => "{wording.wait_length(wait.minutes, report.outcome)}"
         "report.outcome" => <span class="badge" class.success={report.outcome is :served}>
           {wording.outcome(report.outcome)}
