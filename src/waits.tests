@@ -1,10 +1,12 @@
 import tasks
 import test_tabs { BrowserTab, css, open_tab }
-import server/scenarios { TestClient, anonymous, kill, start }
+import server/scenarios { TestClient, anonymous, becomes_true, kill, start }
 import ./account { joined, sign_in_by_form, signed_in }
 import ./counters { Details }
+import ./curves
 import ./main { play }
 import ./manage { counter_now, listed, retire }
+import ./people { invited }
 import ./report { told }
 
 with scenarios
@@ -99,6 +101,22 @@ test "a wait is saved once, even if the server crashes or its disk fails" {
   })
 }
 
+test "once a wait is over a year old, only its ending can be corrected" {
+  play(() => {
+    (post, ann) = (listed("Post office"), joined("ann"))
+    report = told(post, "09:30", "09:50", date: "2026-03-01")
+    ann.send(Server.waits.add(report))
+    scenarios.wait(1h)
+
+    id = copy own_waits(ann)[0].id
+    (shorter, gave_up) =
+      (Report { ..report, left: report.joined }, Report { ..report, outcome: :gave_up })
+    expect ann.send(Server.waits.correct(id, Edit.of(report, shorter))) fails e
+      and e.message == "That's more than a year ago."
+    expect ann.send(Server.waits.correct(id, Edit.of(report, gave_up))) == gave_up
+  })
+}
+
 // ## Through the page
 
 pub fn fill_in(tab: BrowserTab, joined_at: Str, left_at: Str, ending: Str) {
@@ -169,5 +187,37 @@ test "a wait is reported once, whatever the network does" with test_tabs {
     tab.click("Report it")
     scenarios.wait(45s)
     expect own_waits(ann).size == 1 and tab.address() == "/waits"
+  })
+}
+
+test "a correction doesn't silently overwrite one from another device" with test_tabs {
+  play(() => {
+    (post, ann) = (listed("Post office"), joined("ann"))
+    ann.send(Server.waits.add(told(post, "09:00", "09:20")))
+    (laptop, phone) = (ann.open_tab("/waits"), ann.open_tab("/waits", browser: "phone"))
+    laptop.click("Correct Post office, Feb 26, 9:00 AM")
+    phone.click("Correct Post office, Feb 26, 9:00 AM")
+    laptop.type("Left the line", "09:25")
+    phone.type("Left the line", "09:30")
+    laptop.click("Save")
+    phone.click("Save")
+    expect own_waits(ann)[0].minutes == 25
+
+    phone.click("Keep mine")
+    phone.click("Save")
+    expect own_waits(ann)[0].minutes == 30
+  })
+}
+
+test "a disabled member's open list is hidden, and their waits still count" with test_tabs {
+  play(() => {
+    (post, (ann, ann_id)) = (listed("Post office"), invited("ann"))
+    ann.send(Server.waits.add(told(post, "09:00", "09:20")))
+    tab = ann.open_tab("/waits")
+    expect tab.is_visible("20 min")
+
+    signed_in("admin").send(Server.people.set_disabled(ann_id, true))
+    expect becomes_true(45s, () => not tab.is_visible("20 min") and tab.is_visible("Sign in"))
+    expect anonymous().send(Server.curves.overview())[0].morning.typical == 20
   })
 }
