@@ -1,0 +1,90 @@
+#!/usr/bin/env python3
+"""Reports a year of waits to the built server, including one of every allowed length, and compares
+the curves that a visitor gets with ones worked out here in exact fractions."""
+import json
+import math
+import os
+import random
+import subprocess
+import time
+import urllib.request
+from concurrent.futures import ThreadPoolExecutor
+from datetime import datetime, timedelta, timezone
+from fractions import Fraction
+
+EMAIL, PASSWORD = "admin@example.com", "a-long-password"
+
+
+def new_client():
+    no_proxy = urllib.request.ProxyHandler({})
+    opener = urllib.request.build_opener(no_proxy, urllib.request.HTTPCookieProcessor())
+
+    def call(route, **arguments):
+        url, body = f"{os.environ['URL']}/_calls/{route}", json.dumps(arguments).encode()
+        request = urllib.request.Request(url, body, {"content-type": "application/json"})
+        with opener.open(request, timeout=60) as reply:
+            return json.load(reply)
+
+    return call
+
+
+def year_of_waits():
+    """Each half day has one long wait, and up to three short ones if there's time."""
+    rng = random.Random(1)
+    midnight = datetime.now(timezone.utc).replace(hour=0, minute=0, second=0, microsecond=0)
+    for slot in range(720):
+        end = midnight - timedelta(hours=12 * slot)
+        joined = end - timedelta(hours=12)
+        for minutes in [slot] + [rng.randint(1, 60) for _ in range(3)]:
+            left = joined + timedelta(minutes=minutes)
+            if left < end:
+                yield joined, minutes, rng.choice(["served", "served", "gave_up"])
+                joined = left
+
+
+def expected_curve(waits):
+    share, shares = Fraction(1), []
+    for minute in range(max(minutes for minutes, _ in waits) + 1):
+        in_line = sum(minutes >= minute for minutes, _ in waits)
+        share *= 1 - Fraction(waits.count((minute, "served")), in_line)
+        shares.append(share)
+
+    typical = next(minute for minute, share in enumerate(shares) if share <= Fraction(1, 2))
+    return [math.ceil(share * 1_000_000) for share in shares], typical
+
+
+def report_all(waits):
+    admin = new_client()
+    admin("account/sign_in", email=EMAIL, password=PASSWORD)
+    counter_id = admin("manage/add", details=dict(name="Permits", address="", hours="", zone="UTC"))
+
+    def report(wait):
+        joined, minutes, outcome = wait
+        left = joined + timedelta(minutes=minutes)
+        times = dict(date=f"{joined:%Y-%m-%d}", joined=f"{joined:%H:%M}", left=f"{left:%H:%M}")
+        admin("waits/add", report=dict(counter_id=counter_id, outcome=outcome, **times))
+
+    with ThreadPoolExecutor(4) as pool:
+        list(pool.map(report, waits))
+
+
+def check_curves(waits):
+    began = time.monotonic()
+    [picture] = new_client()("curves/overview")
+    print(f"The curves of {len(waits)} waits took {1000 * (time.monotonic() - began):.0f} ms.")
+    for part, hours in [("morning", range(12)), ("afternoon", range(12, 24))]:
+        own = [(minutes, outcome) for joined, minutes, outcome in waits if joined.hour in hours]
+        assert (picture[part]["shares"], picture[part]["typical"]) == expected_curve(own), part
+
+
+settings = dict(os.environ, ADMIN_EMAIL=EMAIL, ADMIN_PASSWORD=PASSWORD)
+with open("server.log", "w") as log:
+    server = subprocess.Popen(os.environ["PROGRAM"], env=settings, stdout=subprocess.PIPE, stderr=log)
+try:
+    assert server.stdout.readline().startswith(b"ready"), open("server.log").read()
+    all_waits = list(year_of_waits())
+    report_all(all_waits)
+    check_curves(all_waits)
+finally:
+    server.terminate()
+    server.wait()
