@@ -1,5 +1,5 @@
 import calls { Edit, Seen }
-import test_tabs { css, open_tab }
+import test_tabs { BrowserTab, css, open_tab }
 import server/scenarios { TestClient, anonymous, becomes_true }
 import ../share/tally { Outcome }
 import ./account { joined }
@@ -118,6 +118,23 @@ test "the typical wait is marked where its curve crosses half, even on a phone" 
   })
 }
 
+test "the labels, and the marks for giving up, are where their figures say" with test_tabs {
+  play(() => {
+    tab = open_tab("/counters/{busy_post_office()}")
+    expect place_on_chart(tab, css(".level span", text: "75%")).1 == 25
+    expect place_on_chart(tab, css(".tick", text: "15")).0 == 75
+    expect place_on_chart(tab, css(".afternoon svg + .gave-up")) == (75, 33)
+  })
+}
+
+// Returns how far across the chart an element's center is, and how far down, in percent.
+fn place_on_chart(tab: BrowserTab, target: Str) -> (Int, Int) {
+  (frame, box) = (tab.bounding_box(css(".plot")), tab.bounding_box(target))
+  across = (box.x + box.width / 2.0 - frame.x) / frame.width * 100.0
+  down = (box.y + box.height / 2.0 - frame.y) / frame.height * 100.0
+  (across.round().to_int_clamped(-100, 200), down.round().to_int_clamped(-100, 200))
+}
+
 test "an open screen follows new reports, the period and the counter's retirement" with test_tabs {
   play(() => {
     (post, bo) = (listed("Post office"), joined("bo"))
@@ -142,6 +159,8 @@ test "the first screen has each counter's typical waits, and can be searched" wi
     expect tab.texts(css("article h2")) == ["Post office", "Bank"]
     expect tab.texts(css(".headline")) == ["12 min", "No typical wait", "No reports", "No reports"]
     expect tab.attribute(css(".afternoon .line"), "d") == "M0 0 H10 V33.3 H20"
+    expect tab.attribute(css(".morning .line"), "d")
+      == "M0 0 H2 V16.7 H8 V44.4 H12 V72.2 H16 V100.0 H16"
     expect tab.texts(css(".retired a")) == ["Old depot"]
 
     tab.type("Find a counter", "zoo")

@@ -221,3 +221,13 @@ test "a disabled member's open list is hidden, and their waits still count" with
     expect anonymous().send(Server.curves.overview())[0].morning.typical == 20
   })
 }
+
+test "the form doesn't offer a retired counter" with test_tabs {
+  play(() => {
+    (_, depot) = (listed("Post office"), listed("Old depot"))
+    retire(depot)
+    tab = joined("ann").open_tab("/report?counter={depot}")
+    expect tab.texts(css("option")) == ["Choose a counter", "Post office"]
+    expect tab.value("Counter") == ""
+  })
+}
