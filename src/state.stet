@@ -103,7 +103,7 @@ pub State is saved_state.Stored {
     proved require kept_counters
 
     zones_stay = counters.all_changes(before.counters, (id, was, counter) => {
-      was is none or was?.zone == counter?.zone or not after.has_waits(id)
+      was is none or was?.zone == counter?.zone or waits.count_by(it => it.counter, id) == 0
     })
 
     kept_zones = tx.keeps_rule("a counter that has waits keeps its time zone", zones_stay)
@@ -125,7 +125,11 @@ pub State is saved_state.Stored {
     kept_own_name = tx.keeps_rule("nobody reports in someone else's name", in_own_name)
     proved require kept_own_name
 
-    have_ended = waits.all_new_values(before.waits, wait => wait.left(), left => left <= tx.now)
+    have_ended = waits.all_new_values(
+      before.waits,
+      wait => wait.joined + 1m * wait.minutes,
+      left => left <= tx.now,
+    )
     kept_ended = tx.keeps_rule("a wait has ended by the time that it's reported", have_ended)
     proved require kept_ended
 
