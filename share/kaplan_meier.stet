@@ -17,6 +17,7 @@ pub data Curve { tallies: List<Tally>, shares: List<Share>, typical: Int? }
 pub fn Curve.count(self) -> Int { @tallies.first()?.in_line else 0 }
 
 pub fn estimate(waits: [Observation]) -> Curve {
+  claim result.is_estimate_of(waits)
   claim result.tallies == tally.by_minute(waits) and result.shares.size == result.tallies.size
   claim every minute, share in result.shares { is_estimate(share, result.tallies, minute + 1) }
 
@@ -87,6 +88,22 @@ fn to_share(top: Integer, bottom: Integer) -> Share {
 }
 
 // ## The method, as the claims state it
+
+// This settles every figure in a curve, and doesn't depend on the order of the waits.
+pub spec fn Curve.is_estimate_of(self, waits: [Observation]) -> Bool {
+  (every wait in waits { wait.minutes < @tallies.size })
+    and (every minute, counts in @tallies { is_tally(counts, waits, minute) })
+    and @shares.size == @tallies.size
+    and (every minute, share in @shares { is_estimate(share, @tallies, minute + 1) })
+    and @typical == @shares.find_where(share => share <= half)
+}
+
+spec fn is_tally(counts: Tally, waits: [Observation], minute: Int) -> Bool {
+  counts.in_line > 0
+    and counts.in_line == waits.count(wait => wait.minutes >= minute)
+    and counts.served == waits.count(wait => wait.minutes == minute and wait.outcome is :served)
+    and counts.gave_up == waits.count(wait => wait.minutes == minute and wait.outcome is :gave_up)
+}
 
 spec fn is_estimate(share: Int, tallies: [Tally], minutes: Int) -> Bool {
   is_rounded_up(share, unserved_product(tallies, minutes), in_line_product(tallies, minutes))

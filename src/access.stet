@@ -22,20 +22,53 @@ fn State.takes_waits(self, counter_id: Str) -> Bool {
 // ## Everyone's waits
 
 // This is all that leaves this module about other people's waits: how long each was, and how it
-// ended.
+// ended. It takes a day and not a moment. If a period slid by the minute, someone could learn when
+// a wait began by watching for it to drop out.
 pub fn State.observations(
   self,
   counter_id: Str,
   part: DayPart,
-  since: Moment?,
+  first_day: time.Date?,
 ) -> List<Observation> {
-  clock = @counter(counter_id).clock()
-  @waits
-    .all_with_key(it => it.counter, counter_id)
-    .values()
-    .filter(wait => since is not some(start) or wait.joined >= start)
-    .filter(wait => DayPart.at(clock.to_local(wait.joined).time) == part)
-    .map(wait => Observation { minutes: wait.minutes, outcome: wait.outcome })
+  claim if succeeds {
+    is_permutation(result, @counted(counter_id, part, first_day))
+  }
+
+  @picked(counter_id, @counter(counter_id).clock(), part, first_day)
+    .map(((_, wait)) => Observation { minutes: wait.minutes, outcome: wait.outcome })
+}
+
+fn State.picked(
+  self,
+  counter_id: Str,
+  clock: Zone,
+  part: DayPart,
+  first_day: time.Date?,
+) -> List<(Text, Wait)> {
+  claim is_permutation(result, @belonging(counter_id, clock, part, first_day))
+
+  found = @waits_at(counter_id)
+  proof filter_same(
+    found,
+    ((_, wait)) => is_picked(clock.to_local(wait.joined), part, first_day),
+    ((_, wait)) => belongs(clock.to_local(wait.joined), part, first_day),
+  )
+  found.filter(((_, wait)) => is_picked(clock.to_local(wait.joined), part, first_day))
+}
+
+fn is_picked(joined: zone.LocalTime, part: DayPart, first_day: time.Date?) -> Bool {
+  claim result == belongs(joined, part, first_day)
+
+  DayPart.at(joined.time) == part and (first_day is not some(first) or joined.date >= first)
+}
+
+fn State.waits_at(self, counter_id: Str) -> List<(Text, Wait)> {
+  spec rows = @waits.entries().filter(((_, wait)) => wait.counter_id == counter_id)
+  claim is_permutation(result, rows)
+
+  found = @waits.all_with_key(it => it.counter, counter_id).to_list()
+  proof same_rows(found, rows)
+  found
 }
 
 // ## A member's own waits

@@ -17,6 +17,9 @@ pub fn Counter.new(id: Str, saved: state.Counter) -> Counter {
 
 // Gives every counter, retired or not, in order of name.
 export query list(db: State) -> List<Counter> by anyone {
+  claim succeeds
+    and is_permutation(result, db.counters.entries().map(((id, saved)) => Counter(id, saved)))
+
   counters = db.all_counters().map(((id, saved)) => Counter(id, saved))
   counters.sorted_by(counter => text_search.fold(counter.details.name))
 }

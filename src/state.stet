@@ -2,8 +2,11 @@
 // synced to a log on disk before the reply is sent.
 part access
 part anonymity
+part row_lemmas
+part terms
 
 import calls
+import time
 import tzdata
 import zone { Zone }
 import server/backend { Now, User }
@@ -36,6 +39,8 @@ pub data Counter {
 }
 
 pub fn Counter.clock(self) -> Zone {
+  claim identical(tzdata.load(@zone), some(result))
+
   tzdata.load(@zone) else panic("a zone's name is checked before it's saved")
 }
 
