@@ -27,6 +27,7 @@
 ## Other rules
 - A wait belongs to the morning if the member joined before noon on the counter's clock. Any other belongs to the afternoon, even one in the evening.
 - Waits are in whole minutes on the clock. Being served at once is a wait of 0 minutes.
+- A member may rejoin a line in the minute that they left it. A wait of 0 minutes can touch either end of another, but can't be inside one or be reported twice.
 - If one person is served in the minute that another gives up, both count as in line for that minute.
 - A curve ends at the longest wait that was reported, and says nothing about later minutes unless it has reached 0.
 - A percentage is never rounded to 0%, 50% or 100%. It reads "just over 50%", for example.

@@ -110,12 +110,19 @@ fn State.check_takes_waits(self, counter_id: Str) {
 }
 
 fn State.check_no_overlap(self, member_id: Str, id: Str, wait: Wait) {
+  claim succeeds == @has_room_for(member_id, wait, id)
+
   if @overlaps_another(member_id, id, wait) {
     fail calls.invalid("You've already reported a wait at this counter during that time.")
   }
 }
 
 fn State.waits_of(self, member_id: Str) -> List<(Text, Wait)> {
+  claim every (id, wait) in result { @reporters.row(id) == member_id and @waits.row(id) == wait }
+  claim every id: Text {
+    if @reporters.row(id) == member_id and @waits.row(id) is some(wait) { result.has((id, wait)) }
+  }
+
   @waits.get_all(@reporters.all_with_key(it => it.member, member_id).keys())
 }
 

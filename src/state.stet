@@ -143,12 +143,19 @@ pub State is saved_state.Stored {
     kept_taken = tx.keeps_rule("a new wait's counter is listed, and isn't retired", are_taken)
     proved require kept_taken
 
+    // This shares no code with the mutations' test, so that one slip can't turn off both.
     are_apart = waits.all_changes(before.waits, (id, _, saved) => {
-      wait = saved else return true
-      not after.overlaps_another(tx.user_id, id, wait)
+      (some(wait), some(member_id)) = (saved, reporters.get(id)) else return true
+      not after.has_clash(member_id, id, wait)
     })
 
-    tx.guard_rule("a member's waits at one counter never overlap", are_apart)
+    kept_apart = tx.keeps_rule("a member's waits at one counter never overlap", are_apart)
+    proved require kept_apart
+
+    // The same, said of the whole table and without the index.
+    if not tx.skips_proof {
+      proved require if before.counts_nobody_twice() { after.counts_nobody_twice() }
+    }
 
     only_own_timer = timers.all_changes(before.timers, (member_id, _, _) => member_id == tx.user_id)
     kept_own_timer = tx.keeps_rule("only its member can start or stop a timer", only_own_timer)
@@ -163,4 +170,19 @@ pub State is saved_state.Stored {
       checks.keeps_rule("a wait and its reporter are saved and deleted together", are_paired)
     proved require kept_paired
   }
+}
+
+// Don't merge these two with `overlaps_another` and `Wait.overlaps`, which they're here to check.
+fn State.has_clash(self, member_id: Str, id: Str, wait: Wait) -> Bool {
+  claim result != @has_room_for(member_id, wait, id)
+
+  theirs = @waits.get_all(@reporters.all_with_key(it => it.member, member_id).keys())
+  theirs.any(((other_id, other)) => other_id != id and clash(wait, other))
+}
+
+fn clash(one: Wait, other: Wait) -> Bool {
+  if one.counter_id != other.counter_id { return false }
+  if one.joined < other.joined { return other.joined < one.joined + 1m * one.minutes }
+  if other.joined < one.joined { return one.joined < other.joined + 1m * other.minutes }
+  one.minutes == other.minutes or one.joined < one.joined + 1m * min(one.minutes, other.minutes)
 }

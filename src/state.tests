@@ -1,5 +1,6 @@
 // These tests break each rule in `State.rules` on purpose. The mutations never do, so nothing else
 // would notice if a rule were weakened or removed.
+import ../share/tally { Minutes }
 
 const post_office = Counter { name: "Post office", address: "", hours: "", zone: "UTC" }
 
@@ -87,10 +88,28 @@ test "a new wait's counter is listed, and isn't retired" {
     == "a new wait's counter is listed, and isn't retired"
 }
 
+// Ann's wait, moved by some minutes and given another length.
+fn shifted(offset: Int, minutes: Minutes) -> Wait {
+  Wait { ..anns_wait, joined: anns_wait.joined + 1m * offset, minutes }
+}
+
 test "a member's waits at one counter never overlap" {
-  expect broken_rule("bo", :member, db => report(edit db, "bo", "2", anns_wait)) is none
-  expect broken_rule("ann", :member, db => report(edit db, "ann", "2", anns_wait))
+  other =
+    each(anns_wait, shifted(-5, 6), shifted(19, 30), shifted(-5, 60), shifted(0, 1), shifted(10, 0))
+  expect broken_rule("bo", :member, db => report(edit db, "bo", "2", other)) is none
+  expect broken_rule("ann", :member, db => report(edit db, "ann", "1", other)) is none
+  expect broken_rule("ann", :member, db => report(edit db, "ann", "2", other))
     == "a member's waits at one counter never overlap"
+}
+
+test "a member's waits may touch, but one of 0 minutes can't be saved twice" {
+  other = each(shifted(-5, 5), shifted(20, 5), shifted(0, 0), shifted(20, 0))
+  expect broken_rule("ann", :member, db => report(edit db, "ann", "2", other)) is none
+  twice = broken_rule("ann", :member, db => {
+    for id in ["2", "3"] { report(edit db, "ann", id, other) }
+  })
+
+  expect twice == "a member's waits at one counter never overlap"
 }
 
 test "a wait and its reporter are saved and deleted together" {

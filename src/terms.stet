@@ -31,3 +31,37 @@ spec fn belongs(joined: zone.LocalTime, part: DayPart, first_day: time.Date?) ->
   is_too_old = first_day is some(first) and joined.date < first
   not is_too_old and (joined.time.hour < 12) == (part is :morning)
 }
+
+// No two waits have a member in one line at the same moment, or are copies of each other.
+spec fn State.counts_nobody_twice(self) -> Bool {
+  every id: Text {
+    every other_id: Text {
+      if id != other_id
+          and @reporters.row(id) is some(member_id)
+          and @reporters.row(other_id) == member_id
+          and @waits.row(id) is some(one)
+          and @waits.row(other_id) is some(other) {
+        not count_twice(one, other)
+      }
+    }
+  }
+}
+
+spec fn count_twice(one: Wait, other: Wait) -> Bool {
+  is_copy = one.joined == other.joined and one.minutes == other.minutes
+  one.counter_id == other.counter_id
+    and (is_copy or any moment: Moment { is_in_line(one, moment) and is_in_line(other, moment) })
+}
+
+spec fn is_in_line(wait: Wait, moment: Moment) -> Bool {
+  wait.joined <= moment < wait.joined + 1m * wait.minutes
+}
+
+// Whether `wait` is clear of all the member's waits, apart from the one that it would replace.
+pub spec fn State.has_room_for(self, member_id: Str, wait: Wait, replaced_id: Str) -> Bool {
+  every id: Text {
+    if id != replaced_id and @reporters.row(id) == member_id and @waits.row(id) is some(other) {
+      not clash(wait, other)
+    }
+  }
+}
