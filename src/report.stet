@@ -32,9 +32,17 @@ pub fn Report.to_wait(self, clock: Zone, now: Moment) -> Wait {
 
   claim if succeeds { result.left() <= now }
 
-  joined = moments_showing(clock, @date, @joined).first()
+  starts = moments_showing(clock, @date, @joined)
+  first = starts.first()
     else fail calls.invalid("The clocks skipped that time when they went forward.", field: "joined")
-  if @date > clock.to_local(now).date {
+  @wait_from(first, clock, now) catch refusal {
+    second = starts.get(1) else fail refusal
+    @wait_from(second, clock, now)
+  }
+}
+
+fn Report.wait_from(self, joined: Moment, clock: Zone, now: Moment) -> Wait {
+  if joined > now and @date > clock.to_local(now).date {
     fail calls.invalid("That day hasn't come yet.", field: "date")
   }
 

@@ -17,7 +17,9 @@ pub fn told(
   }
 }
 
-fn new_york() -> Zone { tzdata.load("America/New_York") else panic("not a zone") }
+fn clock_of(name: Str) -> Zone { tzdata.load(name) else panic("not a zone") }
+
+fn new_york() -> Zone { clock_of("America/New_York") }
 
 // Reports a wait at 10:00 in New York, on December 1, 2027.
 fn wait_for(date: Str, joined: Str, left: Str) -> Wait {
@@ -55,4 +57,93 @@ test "a wait counts the minutes that really passed when the clocks change" {
   expect wait_for("2027-03-14", "01:50", "03:10").minutes == 20
   expect wait_for("2027-11-07", "01:50", "01:10").minutes == 20
   expect wait_for("2027-03-14", "02:30", "03:10") fails e and e.message.contains("clocks skipped")
+}
+
+test "a joining time that's shown twice means the second, if the first doesn't fit" {
+  long = wait_for("2027-11-07", "01:30", "12:45")
+  expect long.joined == time.parse("2027-11-07T06:30:00Z") and long.minutes == 675
+
+  a_year_on = long.joined + 24h * 365
+  short = told("post", "01:30", "01:40", date: "2027-11-07")
+  expect short.to_wait(new_york(), a_year_on - 1h).joined == long.joined - 1h
+  expect short.to_wait(new_york(), a_year_on).joined == long.joined
+  expect short.to_wait(new_york(), a_year_on + 1ms) fails e and e.message.contains("a year ago")
+}
+
+test "clocks that change at midnight, or by half an hour or two hours" {
+  (name, date, joined, left, minutes) = each(
+    ("America/Santiago", "2027-04-03", "23:50", "23:10", 20),
+    ("America/Santiago", "2027-09-04", "23:50", "01:10", 20),
+    ("America/Havana", "2027-11-06", "23:50", "01:10", 140),
+    ("Australia/Lord_Howe", "2027-04-04", "01:50", "01:40", 20),
+    ("Australia/Lord_Howe", "2027-10-03", "01:50", "02:40", 20),
+    ("Antarctica/Troll", "2027-03-28", "00:50", "03:10", 20),
+  )
+  (clock, report) = (clock_of(name), told("post", joined, left, date: date))
+  wait = report.to_wait(clock, report.date.start_of_day() + 72h)
+  expect wait.minutes == minutes and Report(wait, clock) == report
+}
+
+// ## Every clock change, against someone who watches the clock
+
+// Each change in 2027, in one of the zones that make it at that moment and by those offsets.
+fn clock_changes() -> List<(Text, Moment)> {
+  new_year = time.parse("2027-01-01T00:00:00Z") else panic("not a moment")
+  var changes = Map<(Moment, Int, Int), (Text, Moment)>()
+  for name in tzdata.names() {
+    var clock = clock_of(name), at = new_year
+    while clock.next_change(at) is some(next) and next < new_year + 24h * 365 {
+      changes[(next, clock.offset_at(at).seconds, clock.offset_at(next).seconds)] = (name, next)
+      at = next
+    }
+  }
+
+  changes.values()
+}
+
+// `shown` is what the clock showed in each minute. Returns the first minute at which the member can
+// have joined, and how many passed until it next showed their leaving time.
+fn watch(shown: [LocalTime], report: Report) -> (Int, Int)? {
+  for start, reading in shown {
+    if reading != (LocalTime { date: report.date, time: report.joined }) { continue }
+    length = shown[start..start + 720].find_where(later => later.time == report.left)
+    if length is some(minutes) { return (start, minutes) }
+  }
+
+  none
+}
+
+test "around every clock change in the world, a wait is what watching the clock gives" {
+  set_time_limit(2m)
+  changes = clock_changes()
+  expect changes.size > 40
+  for (name, change) in changes {
+    (clock, first) = (clock_of(name), change - 16h)
+    shown = List.filled_by(44 * 60, minute => clock.to_local(first + 1m * minute))
+
+    // These go by the clock's hands, so some are times that it skipped.
+    hands = clock.to_local(change - 1m)
+    typed = [
+      -719, -718, -120, -60, -59, -30, -29, 0, 1, 30, 31, 60, 61, 121, 600, 659, 660, 720, 779,
+    ].filter_map(minutes => hands.plus(1m * minutes))
+    for joined in typed {
+      for left in typed {
+        report = Report {
+          counter_id: name,
+          date: joined.date,
+          joined: joined.time,
+          left: left.time,
+          outcome: :gave_up,
+        }
+
+        if watch(shown, report) is some((start, minutes)) {
+          wait = report.to_wait(clock, change + 48h)
+          expect wait.joined == first + 1m * start and wait.minutes == minutes
+          expect Report(wait, clock) == report
+        } else {
+          expect report.to_wait(clock, change + 48h) fails e and e.kind is :invalid
+        }
+      }
+    }
+  }
 }
