@@ -30,7 +30,23 @@ pub fn Report.to_wait(self, clock: Zone, now: Moment) -> Wait {
     result.outcome == @outcome and result.counter_id == @counter_id
   }
 
-  claim if succeeds { result.left() <= now }
+  claim if succeeds { now - 24h * 365 <= result.joined and result.left() <= now }
+
+  // The wait runs between two moments at which the clock showed the times that were typed.
+  claim if succeeds and @is_within_calendar() {
+    any left: Moment {
+      @fits(result.joined, left, clock, now) and result.minutes == (left - result.joined) / 1m
+    }
+  }
+
+  // If any two moments fit, the report is accepted, and means the earliest that do.
+  claim every joined: Moment {
+    every left: Moment {
+      if @is_within_calendar() and @fits(joined, left, clock, now) {
+        succeeds and (result.joined < joined or (result.joined == joined and result.left() <= left))
+      }
+    }
+  }
 
   starts = moments_showing(clock, @date, @joined)
   first = starts.first()
@@ -42,6 +58,17 @@ pub fn Report.to_wait(self, clock: Zone, now: Moment) -> Wait {
 }
 
 fn Report.wait_from(self, joined: Moment, clock: Zone, now: Moment) -> Wait {
+  spec is_start = @is_within_calendar() and reads(clock, joined, @date, @joined)
+  claim if succeeds and is_start {
+    any left: Moment {
+      @fits(joined, left, clock, now) and result.minutes == (left - joined) / 1m
+    }
+  }
+
+  claim every left: Moment {
+    if is_start and @fits(joined, left, clock, now) { succeeds and result.left() <= left }
+  }
+
   if joined > now and @date > clock.to_local(now).date {
     fail calls.invalid("That day hasn't come yet.", field: "date")
   }
@@ -51,30 +78,80 @@ fn Report.wait_from(self, joined: Moment, clock: Zone, now: Moment) -> Wait {
     fail calls.invalid("That's more than a year ago.", field: "date")
   }
 
-  minutes = @minutes_from(joined, clock) else fail calls.invalid(
-    "This has to be after you joined, by less than 12 hours.",
-    field: "left",
-  )
-  wait = Wait { counter_id: @counter_id, joined, minutes, outcome: @outcome }
-  if wait.left() > now {
+  left = @first_leaving(joined, clock) else fail not_soon_after()
+  minutes = Minutes.of((left - joined) / 1m) else fail not_soon_after()
+  if left > now {
     fail calls.invalid("That time hasn't come yet.", field: "left")
   }
 
-  wait
+  Wait { counter_id: @counter_id, joined, minutes, outcome: @outcome }
 }
 
-fn Report.minutes_from(self, joined: Moment, clock: Zone) -> Minutes? {
+fn not_soon_after() -> calls.CallError {
+  calls.invalid("This has to be after you joined, by less than 12 hours.", field: "left")
+}
+
+fn Report.first_leaving(self, joined: Moment, clock: Zone) -> Moment? {
+  claim if @is_within_calendar() and result is some(left) {
+    joined <= left and @ends_at(left, clock)
+  }
+
+  claim every left: Moment {
+    if @is_within_calendar() and joined <= left and @ends_at(left, clock) {
+      result is some(first) and first <= left
+    }
+  }
+
   next_day = try @date.plus_days(1)
   candidates = moments_showing(clock, @date, @left) + moments_showing(clock, next_day, @left)
-  left = try candidates.first_where(moment => moment >= joined)
-  Minutes.of((left - joined) / 1m)
+  candidates.filter(moment => moment >= joined).min()
 }
 
 // When clocks change, they skip some times and show others twice.
 fn moments_showing(clock: Zone, date: time.Date, shown: time.TimeOfDay) -> List<Moment> {
+  claim if 0 < date.year < 9999 {
+    every moment: Moment { result.has(moment) == reads(clock, moment, date, shown) }
+  }
+
   match clock.to_moment(LocalTime { date, time: time.TimeOfDay { ..shown, second: 0, ms: 0 } }) {
     :unique(moment) => [moment]
     :ambiguous(first, second) => [first, second]
     :skipped(_, _) => []
   }
 }
+
+// ## What a report means, as the claims state it
+
+// Whether the member can have joined and left at these moments, and may still report that.
+spec fn Report.fits(self, joined: Moment, left: Moment, clock: Zone, now: Moment) -> Bool {
+  reads(clock, joined, @date, @joined)
+    and @ends_at(left, clock)
+    and now - 24h * 365 <= joined <= left <= now
+    and left - joined < 12h
+}
+
+spec fn Report.ends_at(self, left: Moment, clock: Zone) -> Bool {
+  reads(clock, left, @date, @left)
+    or (@date.plus_days(1) is some(next_day) and reads(clock, left, next_day, @left))
+}
+
+// Whether the clock turns to that hour and minute of that day at `moment`. If a clock did so three
+// times, which no real one does, this would leave out the second.
+spec fn reads(clock: Zone, moment: Moment, date: time.Date, typed: time.TimeOfDay) -> Bool {
+  opaque
+
+  on_the_minute = time.TimeOfDay { hour: typed.hour, minute: typed.minute, second: 0, ms: 0 }
+  wall = LocalTime { date, time: on_the_minute }
+  is_first = every other: Moment {
+    if clock.shows(other, wall) { moment <= other }
+  }
+
+  is_last = every other: Moment {
+    if clock.shows(other, wall) { other <= moment }
+  }
+
+  clock.shows(moment, wall) and (is_first or is_last)
+}
+
+// The zone library promises nothing about the first and last years that a date can have.
+spec fn Report.is_within_calendar(self) -> Bool { 0 < @date.year < 9998 }
