@@ -15,6 +15,10 @@ pub data Report {
 }
 
 pub fn Report.new(wait: Wait, clock: Zone) -> Report {
+  claim result.counter_id == wait.counter_id and result.outcome == wait.outcome
+  claim clock.to_local(wait.joined) == LocalTime { date: result.date, time: result.joined }
+  claim clock.to_local(wait.joined + 1m * wait.minutes).time == result.left
+
   (joined, left) = (clock.to_local(wait.joined), clock.to_local(wait.left()))
   Report {
     counter_id: wait.counter_id,

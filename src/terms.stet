@@ -3,6 +3,8 @@
 // out.
 part of state
 
+// ## Curves
+
 // The length and ending of every saved wait that belongs in a curve.
 pub spec fn State.counted(
   self,
@@ -32,6 +34,8 @@ spec fn belongs(joined: zone.LocalTime, part: DayPart, first_day: time.Date?) ->
   not is_too_old and (joined.time.hour < 12) == (part is :morning)
 }
 
+// ## Overlaps
+
 // No two waits have a member in one line at the same moment, or are copies of each other.
 spec fn State.counts_nobody_twice(self) -> Bool {
   every id: Text {
@@ -58,10 +62,39 @@ spec fn is_in_line(wait: Wait, moment: Moment) -> Bool {
 }
 
 // Whether `wait` is clear of all the member's waits, apart from the one that it would replace.
-pub spec fn State.has_room_for(self, member_id: Str, wait: Wait, replaced_id: Str) -> Bool {
+pub spec fn State.has_room_for(self, member_id: Str, wait: Wait, replaced_id: Str?) -> Bool {
   every id: Text {
-    if id != replaced_id and @reporters.row(id) == member_id and @waits.row(id) is some(other) {
+    if replaced_id != id and @reporters.row(id) == member_id and @waits.row(id) is some(other) {
       not clash(wait, other)
     }
   }
+}
+
+// ## A member's rows
+
+pub spec fn State.wait_of(self, member_id: Str, id: Str) -> Wait? {
+  if @reporters.row(id) == member_id { @waits.row(id) } else { none }
+}
+
+pub spec fn State.timer_of(self, member_id: Str) -> Timer? { @timers.row(member_id) }
+
+pub spec fn State.is_open(self, counter_id: Str) -> Bool {
+  @counters.row(counter_id)?.is_retired == false
+}
+
+// The member has this one new wait, and no other wait has changed.
+pub spec fn State.has_gained(self, before: State, member_id: Str, wait: Wait) -> Bool {
+  any id: Text {
+    before.waits.row(id) is none
+      and @wait_of(member_id, id) == wait
+      and @keeps_other_waits(before, id)
+  }
+}
+
+pub spec fn State.keeps_other_waits(self, before: State, id: Str) -> Bool {
+  @waits.differs_only_at(before.waits, id) and @reporters.differs_only_at(before.reporters, id)
+}
+
+pub spec fn State.keeps_all_waits(self, before: State) -> Bool {
+  identical(@waits, before.waits) and identical(@reporters, before.reporters)
 }

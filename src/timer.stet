@@ -14,6 +14,13 @@ export query current(user: User, db: State) -> Running? {
 }
 
 export mutation start(user: User, edit db: State, edit tx: Tx, counter_id: Text) {
+  claim succeeds == ((old db).timer_of(user.id) is none and (old db).is_open(counter_id))
+  claim if succeeds {
+    db.timer_of(tx.user_id) == state.Timer { counter_id, joined: tx.now.round_down(1m) }
+  }
+
+  claim db.keeps_all_waits(old db)
+
   if current(user, db) is some(running) {
     fail calls.invalid("You're already timing a wait at {running.counter_name}.")
   }
@@ -29,6 +36,18 @@ export mutation finish(
   seen: Seen<Running>,
   outcome: Outcome,
 ) -> Int {
+  spec meant = timed(old db, user.id, old tx.now, outcome)
+  claim succeeds
+    == (meant is some(wait)
+      and is_up_to_date(old db, user.id, seen)
+      and (old db).is_open(wait.counter_id)
+      and (old db).has_room_for(old tx.user_id, wait, none))
+  claim if succeeds {
+    meant is some(wait) and db.has_gained(old db, old tx.user_id, wait) and result == wait.minutes
+  }
+
+  claim if succeeds { db.timer_of(old tx.user_id) is none }
+
   Running { counter_id, joined, .. } = as_seen(user, db, seen)
   if tx.now < joined {
     fail calls.invalid("The server's clock was set back. Try again shortly.")
@@ -43,6 +62,10 @@ export mutation finish(
 }
 
 export mutation discard(user: User, edit db: State, edit tx: Tx, seen: Seen<Running>) {
+  claim succeeds == is_up_to_date(old db, user.id, seen)
+  claim if succeeds { db.timer_of(tx.user_id) is none }
+  claim db.keeps_all_waits(old db)
+
   _ = as_seen(user, db, seen)
   db.stop_timer(tx)
 }
@@ -52,4 +75,24 @@ fn as_seen(user: User, db: State, seen: Seen<Running>) -> Running {
   running = current(user, db) else fail calls.invalid("That timer has already been stopped.")
   seen.check_unchanged(running)
   running
+}
+
+// ## What a request asks for, as the claims state it
+
+spec fn timed(db: State, member_id: Str, now: Moment, outcome: Outcome) -> Wait? {
+  state.Timer { counter_id, joined } = try db.timer_of(member_id)
+  if now < joined or now - joined >= 12h { return none }
+  Wait { counter_id, joined, minutes: (now - joined) / 1m, outcome }
+}
+
+// Whether the member has a timer, and it's the one that their screen showed.
+spec fn is_up_to_date(db: State, member_id: Str, seen: Seen<Running>) -> Bool {
+  state.Timer { counter_id, joined } = db.timer_of(member_id) else return false
+  counter = db.counters.row(counter_id) else return false
+  seen.check_unchanged(Running {
+    counter_id,
+    counter_name: counter.name,
+    zone: counter.zone,
+    joined,
+  }) succeeds
 }

@@ -23,11 +23,28 @@ export query mine(user: User, db: State) -> List<OwnWait> {
 }
 
 export mutation add(edit db: State, edit tx: Tx, report: Report) {
+  spec meant = meaning(old db, report, old tx.now)
+  claim succeeds
+    == (meant is some(new)
+      and (old db).is_open(report.counter_id)
+      and (old db).has_room_for(old tx.user_id, new, none))
+  claim if succeeds {
+    meant is some(new)
+      and new.outcome == report.outcome
+      and db.has_gained(old db, old tx.user_id, new)
+  }
+
   wait = report.to_wait(db.counter(report.counter_id).clock(), tx.now)
   db.add_wait(edit tx, wait)
 }
 
 export mutation correct(edit db: State, edit tx: Tx, id: Text, change: Edit<Report>) -> Report {
+  spec meant = correction(old db, old tx.user_id, id, change, old tx.now)
+  claim succeeds == (meant is some(new) and (old db).has_room_for(old tx.user_id, new, id))
+  claim if succeeds {
+    db.wait_of(old tx.user_id, id) == meant and db.keeps_other_waits(old db, id)
+  }
+
   saved = db.own_wait(tx, id)
   was = OwnWait(db, id, saved).report
   report = change.over(was)
@@ -44,6 +61,36 @@ export mutation correct(edit db: State, edit tx: Tx, id: Text, change: Edit<Repo
 }
 
 export mutation delete(edit db: State, edit tx: Tx, id: Text, seen: Seen<Report>) {
+  claim succeeds
+    == (shown(old db, old tx.user_id, id) is some(report) and seen.check_unchanged(report) succeeds)
+  claim if succeeds {
+    db.wait_of(old tx.user_id, id) is none and db.keeps_other_waits(old db, id)
+  }
+
   seen.check_unchanged(OwnWait(db, id, db.own_wait(tx, id)).report)
   db.delete_wait(tx, id)
+}
+
+// ## What a request asks for, as the claims state it
+
+spec fn meaning(db: State, report: Report, now: Moment) -> Wait? {
+  counter = try db.counters.row(report.counter_id)
+  report.to_wait(counter.clock(), now) catch _ { return none }
+}
+
+spec fn shown(db: State, member_id: Str, id: Str) -> Report? {
+  wait = try db.wait_of(member_id, id)
+  counter = try db.counters.row(wait.counter_id)
+  Report(wait, counter.clock())
+}
+
+// Whatever else changes, the wait gets the ending that the member chose.
+spec fn correction(db: State, member_id: Str, id: Str, change: Edit<Report>, now: Moment) -> Wait? {
+  (saved, was) = (try db.wait_of(member_id, id), try shown(db, member_id, id))
+  typed = change.over(was) catch _ { return none }
+  is_moved = typed.counter_id != was.counter_id
+  if is_moved and not db.is_open(typed.counter_id) { return none }
+  has_new_times = (typed.date, typed.joined, typed.left) != (was.date, was.joined, was.left)
+  timed = if is_moved or has_new_times { try meaning(db, typed, now) } else { saved }
+  Wait { ..timed, outcome: typed.outcome }
 }
