@@ -3,6 +3,7 @@
 ## Open questions
 - **Should a coordinator be able to strike out a false report?** The brief lets members correct only their own waits, so nobody else can touch one, and a coordinator can't see who made it. A member who invents waits can therefore bend a curve. If that happens, `anyone_may_join` in share/joining.stet makes the app invitation-only.
 - **Should a curve be hidden until it has several waits?** Someone who watched a neighbor leave a quiet line could guess which wait is theirs. The brief asks for no minimum, so a curve is shown from its first wait, with a warning while it has fewer than five.
+- **Should rule 3 also hide what can be worked out by watching?** Nobody is shown a wait's date or times, but someone who keeps watching a curve can work out its day, and a timed wait's clock times (see "What a visitor can learn"). The brief only hides who reported, so curves stay live. Hiding those too would mean adding waits in batches, and dropping the 30-day and 90-day views.
 
 ## Rules that must always hold
 | Who | May see | May do |
@@ -23,6 +24,12 @@
 9. Only a coordinator or an admin can list or change a counter.
 10. A counter is never removed, so no wait loses its counter. A retired counter takes no new waits.
 11. A counter's time zone can't change while it has waits, since that would change their clock times.
+
+### What a visitor can learn
+This says exactly how far rule 3 goes. Signing in, in any role, shows no more about other people's waits.
+- **At one look:** the counters, and how many waits of each length and ending each has in its mornings and in its afternoons, for all time, the last 90 days and the last 30. Nothing else about a wait or a timer.
+- **By looking again:** when those counts change. They do so as soon as a wait is reported, corrected or deleted, and at the counter's midnight when one leaves a period.
+- **So a watcher can work out** the day of a wait that's under 90 days old. If they guess that a wait was timed, they also have its clock times, since it ended as it appeared. None of that names the member.
 
 ## Other rules
 - A wait belongs to the morning if the member joined before noon on the counter's clock. Any other belongs to the afternoon, even one in the evening.

@@ -124,3 +124,20 @@ spec fn in_line_product(tallies: [Tally], minutes: Int) -> Int {
 }
 
 spec fn share_before(shares: [Share], minute: Int) -> Int { shares.get(minute - 1) else everyone }
+
+// A curve tells nothing about its waits but their lengths and endings, not even their order.
+pub proof fn same_estimate(
+  one: Curve,
+  other: Curve,
+  waits: [Observation],
+  reordered: [Observation],
+) {
+  require is_permutation(waits, reordered)
+  require one.is_estimate_of(waits) and other.is_estimate_of(reordered)
+  claim identical(one, other)
+
+  prove other.is_estimate_of(waits)
+  prove one.tallies.size == other.tallies.size
+  prove one.tallies == other.tallies
+  prove one.shares == other.shares
+}

@@ -31,8 +31,8 @@ pub fn curve_hides_reporters(
 }
 
 // A refusal could give a secret away too, so it's compared as a reply is.
-type Answer<T, E> = replied(T) | refused(E)
+pub type Answer<T, E> = replied(T) | refused(E)
 
-fn answer<T, E>(query: fn() -> T fails E) -> Answer<T, E> {
+pub fn answer<T, E>(query: fn() -> T fails E) -> Answer<T, E> {
   :replied(query() catch failure { return :refused(failure) })
 }

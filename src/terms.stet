@@ -13,7 +13,8 @@ pub spec fn State.counted(
   first_day: time.Date?,
 ) -> [Observation] {
   counter = @counters.row(counter_id) else return []
-  @belonging(counter_id, counter.clock(), part, first_day)
+  clock = tzdata.load(counter.zone) else return []
+  @belonging(counter_id, clock, part, first_day)
     .map(((_, wait)) => Observation { minutes: wait.minutes, outcome: wait.outcome })
 }
 

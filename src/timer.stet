@@ -8,6 +8,11 @@ import ./wait { Wait }
 pub data Running { counter_id: Text, counter_name: Text, zone: Text, joined: Moment }
 
 export query current(user: User, db: State) -> Running? {
+  claim if succeeds {
+    result?.counter_id == db.timer_of(user.id)?.counter_id
+      and result?.joined == db.timer_of(user.id)?.joined
+  }
+
   state.Timer { counter_id, joined } = try db.own_timer(user)
   counter = db.counter(counter_id)
   Running { counter_id, counter_name: counter.name, zone: counter.zone, joined }

@@ -18,6 +18,19 @@ fn OwnWait.new(db: State, id: Str, wait: Wait) -> OwnWait {
 
 // Gives the latest first.
 export query mine(user: User, db: State) -> List<OwnWait> {
+  claim if succeeds {
+    every own in result {
+      shown(db, user.id, own.id) == own.report
+        and db.wait_of(user.id, own.id)?.minutes == own.minutes
+    }
+  }
+
+  claim if succeeds {
+    every id: Text {
+      if db.wait_of(user.id, id) is not none { result.any(own => own.id == id) }
+    }
+  }
+
   latest_first = db.own_waits(user).sorted_by(((_, wait)) => wait.joined).reversed()
   latest_first.map(((id, wait)) => OwnWait(db, id, wait))
 }

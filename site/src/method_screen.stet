@@ -52,6 +52,7 @@ view MethodScreen() at "/how-it-works" in Layout {
       <h2>"What others see"</h2>
       <p>
         "They see how long a wait was, how it ended, and whether it was in a morning or an afternoon. "
+        "Someone who keeps watching a curve can also tell when a wait was added, and work out its day. "
         "Nobody else is shown that it was yours, not even a coordinator."
       </p>
     </section>
