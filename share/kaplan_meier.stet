@@ -9,6 +9,7 @@ pub const everyone = 1_000_000
 pub const half = 500_000
 
 // A share in millionths. It's rounded up, so it's at or below `half` just when the exact share is.
+// But it's never rounded up to `half` or `everyone`, since the page shows those as exact.
 pub type Share = Int where 0 <= it <= everyone
 
 // Both lists have an item for each minute, from 0 to the longest wait.
@@ -20,6 +21,16 @@ pub fn estimate(waits: [Observation]) -> Curve {
   claim result.is_estimate_of(waits)
   claim result.tallies == tally.by_minute(waits) and result.shares.size == result.tallies.size
   claim every minute, share in result.shares { is_estimate(share, result.tallies, minute + 1) }
+
+  // Rounding never puts a share on 0, half or everyone, or on the wrong side of half.
+  claim every minute, share in result.shares {
+    top = unserved_product(result.tallies, minute + 1)
+    bottom = in_line_product(result.tallies, minute + 1)
+    (share == 0) == (top == 0)
+      and (share == everyone) == (top == bottom)
+      and (share == half) == (2 * top == bottom)
+      and (share < half) == (2 * top < bottom)
+  }
 
   // Giving up never counts as being served: the curve moves only at a minute when someone was.
   claim every minute, share in result.shares {
@@ -64,16 +75,25 @@ fn still_waiting(tallies: [Tally]) -> List<Share> {
     invariant top.value() == unserved_product(tallies, minute)
     invariant bottom.value() == in_line_product(tallies, minute)
     invariant 0 <= top.value() <= bottom.value() and bottom.value() > 0
-    invariant is_rounded_up(share_before(shares, minute), top.value(), bottom.value())
+    invariant is_rounded(share_before(shares, minute), top.value(), bottom.value())
     invariant every done, share in shares {
       tallies[done].served > 0 or share == share_before(shares, done)
     }
 
+    spec top_before = top.value()
     top = top.mul_int(counts.in_line - counts.served)
     bottom = bottom.mul_int(counts.in_line)
-    prove counts.served > 0
-      or is_rounded_up(share_before(shares, minute), top.value(), bottom.value())
-    shares.push(to_share(top, bottom))
+    prove counts.served > 0 or is_rounded(share_before(shares, minute), top.value(), bottom.value())
+    share = to_share(top, bottom)
+    prove is_rounded(share_before(shares, minute), top_before * counts.in_line, bottom.value())
+    proof rounding_keeps_order(
+      share,
+      top.value(),
+      share_before(shares, minute),
+      top_before * counts.in_line,
+      bottom.value(),
+    )
+    shares.push(share)
   }
 
   shares
@@ -81,10 +101,12 @@ fn still_waiting(tallies: [Tally]) -> List<Share> {
 
 fn to_share(top: Integer, bottom: Integer) -> Share {
   proved require 0 <= top.value() <= bottom.value() and bottom.value() > 0
-  claim is_rounded_up(result, top.value(), bottom.value())
+  claim is_rounded(result, top.value(), bottom.value())
 
-  millionths = top.mul_int(everyone).div_rounded(bottom, :ceiling) else never
-  millionths.to_int() else never
+  millionths = top.mul_int(everyone)
+  up = millionths.div_rounded(bottom, :ceiling)?.to_int() else never
+  if up != half and up != everyone { return up }
+  millionths.div_rounded(bottom, :floor)?.to_int() else never
 }
 
 // ## The method, as the claims state it
@@ -106,11 +128,15 @@ spec fn is_tally(counts: Tally, waits: [Observation], minute: Int) -> Bool {
 }
 
 spec fn is_estimate(share: Int, tallies: [Tally], minutes: Int) -> Bool {
-  is_rounded_up(share, unserved_product(tallies, minutes), in_line_product(tallies, minutes))
+  is_rounded(share, unserved_product(tallies, minutes), in_line_product(tallies, minutes))
 }
 
-spec fn is_rounded_up(share: Int, top: Int, bottom: Int) -> Bool {
-  (share - 1) * bottom < top * everyone <= share * bottom
+spec fn is_rounded(share: Int, top: Int, bottom: Int) -> Bool {
+  bottom > 0 and match share {
+    500_000 | 1_000_000 => top * everyone == share * bottom
+    499_999 | 999_999 => (share - 1) * bottom < top * everyone < (share + 1) * bottom
+    else => (share - 1) * bottom < top * everyone <= share * bottom
+  }
 }
 
 spec fn unserved_product(tallies: [Tally], minutes: Int) -> Int {
@@ -124,6 +150,8 @@ spec fn in_line_product(tallies: [Tally], minutes: Int) -> Int {
 }
 
 spec fn share_before(shares: [Share], minute: Int) -> Int { shares.get(minute - 1) else everyone }
+
+// ## Lemmas
 
 // A curve tells nothing about its waits but their lengths and endings, not even their order.
 pub proof fn same_estimate(
@@ -139,5 +167,18 @@ pub proof fn same_estimate(
   prove other.is_estimate_of(waits)
   prove one.tallies.size == other.tallies.size
   prove one.tallies == other.tallies
+  prove every minute, share in one.shares { share == other.shares[minute] } by {
+    top = unserved_product(one.tallies, minute + 1)
+    bottom = in_line_product(one.tallies, minute + 1)
+    rounding_keeps_order(share, top, other.shares[minute], top, bottom)
+    rounding_keeps_order(other.shares[minute], top, share, top, bottom)
+  }
+
   prove one.shares == other.shares
+}
+
+proof fn rounding_keeps_order(low: Int, low_top: Int, high: Int, high_top: Int, bottom: Int) {
+  require low_top <= high_top
+  require is_rounded(low, low_top, bottom) and is_rounded(high, high_top, bottom)
+  claim low <= high
 }

@@ -42,6 +42,15 @@ test "exactly half is half, however many fractions it's the product of" {
   expect curve_of(served, List<Minutes>.filled(count + 1, 100)).typical is none
 }
 
+// The last share is 2,571,250 / 5,142,501, which is a ten-millionth under half.
+test "a share that's a hair under half, or under everyone, isn't rounded up to it" {
+  served: [Minutes] = [1, 4, 6, 9, 11, 14, 15, 18, 20]
+  gave_up = List<Minutes>.filled_by(26, i => i + 1).filter(minutes => not served.has(minutes))
+  curve = curve_of(served, gave_up)
+  expect curve.shares.last() == 499_999 and curve.typical == 20
+  expect curve_of([0], List<Minutes>.filled(1_000_000, 0)).shares == [999_999]
+}
+
 type ShortWait = Int where 0 <= it <= 12
 
 // This is Efron's way to the same estimate, and shares no code with it. Everyone starts with an

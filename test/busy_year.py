@@ -42,6 +42,11 @@ def year_of_waits():
                 joined = left
 
 
+def millionths(share):
+    up = math.ceil(share * 1_000_000)
+    return math.floor(share * 1_000_000) if up in (500_000, 1_000_000) else up
+
+
 def expected_curve(waits):
     share, shares = Fraction(1), []
     for minute in range(max(minutes for minutes, _ in waits) + 1):
@@ -50,7 +55,7 @@ def expected_curve(waits):
         shares.append(share)
 
     typical = next(minute for minute, share in enumerate(shares) if share <= Fraction(1, 2))
-    return [math.ceil(share * 1_000_000) for share in shares], typical
+    return [millionths(share) for share in shares], typical
 
 
 def report_all(waits):
