@@ -20,6 +20,11 @@ pub fn whereabouts(address: Str, hours: Str) -> Text {
 }
 
 pub fn typical_wait(curve: Curve) -> Text {
+  claim match curve.typical {
+    some(minutes) => result == "{minutes} min"
+    none => result == "No typical wait" or result == "No reports"
+  }
+
   if curve.typical is some(minutes) { return "{minutes} min" }
   if curve.count() == 0 { "No reports" } else { "No typical wait" }
 }
@@ -38,6 +43,19 @@ pub fn chart_label(morning: Curve, afternoon: Curve) -> Text {
 
 // Plain rounding could show 50% for a curve that has no typical wait.
 pub fn percent(share: Share) -> Text {
+  claim (result == "0%") == (share == 0)
+  claim (result == "50%") == (share == 500_000)
+  claim (result == "100%") == (share == 1_000_000)
+  claim (result == "under 1%") == (0 < share < 5_000)
+  claim (result == "just under 50%") == (495_000 <= share < 500_000)
+  claim (result == "just over 50%") == (500_000 < share < 505_000)
+  claim (result == "over 99%") == (995_000 <= share < 1_000_000)
+
+  // Any other share reads as the nearest whole percentage.
+  claim every whole in 1..=99 {
+    if whole != 50 and -5_000 <= share - whole * 10_000 < 5_000 { result == "{whole}%" }
+  }
+
   rounded = (share + 5_000) / 10_000
   match rounded {
     0 if share > 0 => "under 1%"
