@@ -105,3 +105,15 @@ test "a counter that two coordinators list at once is listed once" {
     expect anonymous().send(Server.counters.list()).size == 1
   })
 }
+
+test "an edit doesn't bring a retired counter back, or give it another's name" {
+  play(() => {
+    (id, _, admin) = (listed("Post office"), listed("Bank"), signed_in("admin"))
+    retire(id)
+    was = counter_now(id).details
+    expect admin.send(Server.manage.update(id, Edit.of(was, named("BANK")))) fails e
+      and e.message == "Another counter already has that name."
+    _ = admin.send(Server.manage.update(id, Edit.of(was, named("Mail"))))
+    expect counter_now(id) == Counter { id, details: named("Mail"), is_retired: true }
+  })
+}

@@ -62,6 +62,25 @@ test "a timer lasts through a restart, and two devices can't both finish it" {
   })
 }
 
+test "a wait that's timed and reported at once is counted once" {
+  play(() => {
+    (post, ann) = (listed("Post office"), joined("ann"))
+    (seen, report) = (started(ann, post), told(post, "09:05", "09:15", date: "2027-03-01"))
+    wait(20m)
+    finisher = each(0, 1)
+    replies = tasks.map_index(2, i => {
+      if i == finisher {
+        ann.post_call(Server.timer.finish(seen, :served))
+      } else {
+        ann.post_call(Server.waits.add(report))
+      }
+    })
+
+    expect replies.count(reply => reply.contains("already reported a wait")) == 1
+    expect own_waits(ann).size == 1
+  })
+}
+
 test "a screen that's out of date can't replace or stop a newer timer" {
   play(() => {
     (post, ann) = (listed("Post office"), joined("ann"))

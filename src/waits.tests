@@ -159,6 +159,18 @@ test "a visitor signs in to report a wait, and then corrects and deletes it" wit
   })
 }
 
+test "correcting only the times of a wait that was given up doesn't make it served" with test_tabs {
+  play(() => {
+    (post, ann) = (listed("Post office"), joined("ann"))
+    ann.send(Server.waits.add(told(post, "09:00", "09:20", outcome: :gave_up)))
+    tab = ann.open_tab("/waits")
+    tab.click("Correct Post office, Feb 26, 9:00 AM")
+    tab.type("Left the line", "09:25")
+    tab.click("Save")
+    expect own_waits(ann)[0].report == told(post, "09:00", "09:25", outcome: :gave_up)
+  })
+}
+
 test "a report needs an ending and sensible times, and what was typed stays" with test_tabs {
   play(() => {
     (post, ann) = (listed("Post office"), joined("ann"))
