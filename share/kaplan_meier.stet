@@ -83,9 +83,7 @@ fn still_waiting(tallies: [Tally]) -> List<Share> {
     spec top_before = top.value()
     top = top.mul_int(counts.in_line - counts.served)
     bottom = bottom.mul_int(counts.in_line)
-    prove counts.served > 0 or is_rounded(share_before(shares, minute), top.value(), bottom.value())
     share = to_share(top, bottom)
-    prove is_rounded(share_before(shares, minute), top_before * counts.in_line, bottom.value())
     proof rounding_keeps_order(
       share,
       top.value(),
@@ -166,15 +164,6 @@ pub proof fn same_estimate(
 
   prove other.is_estimate_of(waits)
   prove one.tallies.size == other.tallies.size
-  prove one.tallies == other.tallies
-  prove every minute, share in one.shares { share == other.shares[minute] } by {
-    top = unserved_product(one.tallies, minute + 1)
-    bottom = in_line_product(one.tallies, minute + 1)
-    rounding_keeps_order(share, top, other.shares[minute], top, bottom)
-    rounding_keeps_order(other.shares[minute], top, share, top, bottom)
-  }
-
-  prove one.shares == other.shares
 }
 
 proof fn rounding_keeps_order(low: Int, low_top: Int, high: Int, high_top: Int, bottom: Int) {

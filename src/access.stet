@@ -48,11 +48,6 @@ fn State.picked(
   claim is_permutation(result, @belonging(counter_id, clock, part, first_day))
 
   found = @waits_at(counter_id)
-  proof filter_same(
-    found,
-    ((_, wait)) => is_picked(clock.to_local(wait.joined), part, first_day),
-    ((_, wait)) => belongs(clock.to_local(wait.joined), part, first_day),
-  )
   found.filter(((_, wait)) => is_picked(clock.to_local(wait.joined), part, first_day))
 }
 

@@ -37,7 +37,6 @@ pub fn overview_tells_nothing_else(one: State, other: State) -> ProofOnly<Bool> 
 
   (first, second) = (answer(() => curves.overview(one)), answer(() => curves.overview(other)))
   if first is :replied(these) and second is :replied(those) {
-    prove these.size == those.size
     prove every i in 0..these.size { identical(these[i], those[i]) } by {
       same_picture(these[i], those[i], one, other, none)
     }

@@ -2,7 +2,6 @@
 // synced to a log on disk before the reply is sent.
 part access
 part anonymity
-part row_lemmas
 part terms
 
 import calls

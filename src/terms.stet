@@ -1,6 +1,5 @@
 // The terms in which claims speak of the private tables. They use no index, and none of the tests
-// that the code makes, so one slip can't change both. Code can't call them, so they let nothing
-// out.
+// that queries and mutations make, so one slip can't change both. Only proofs can call them.
 part of state
 
 // ## Curves
@@ -33,6 +32,14 @@ spec fn State.belonging(
 spec fn belongs(joined: zone.LocalTime, part: DayPart, first_day: time.Date?) -> Bool {
   is_too_old = first_day is some(first) and joined.date < first
   not is_too_old and (joined.time.hour < 12) == (part is :morning)
+}
+
+// This shows that an index finds each of its rows just once.
+proof fn same_rows(found: [(Text, Wait)], rows: [(Text, Wait)]) {
+  require found.all_distinct(row => row.0) and rows.all_distinct(row => row.0)
+  require every row in found { rows.has(row) }
+  require every row in rows { found.has(row) }
+  claim is_permutation(found, rows)
 }
 
 // ## Overlaps
