@@ -8,6 +8,7 @@ import ./main { play }
 import ./manage { counter_now, listed, retire }
 import ./people { invited }
 import ./report { told }
+import ./timer { started }
 
 with scenarios
 
@@ -114,6 +115,23 @@ test "once a wait is over a year old, only its ending can be corrected" {
     expect ann.send(Server.waits.correct(id, Edit.of(report, shorter))) fails e
       and e.message == "That's more than a year ago."
     expect ann.send(Server.waits.correct(id, Edit.of(report, gave_up))) == gave_up
+  })
+}
+
+// On April 4, Sydney's clocks go back from 03:00 to 02:00. Ann joins at the second 02:30.
+test "correcting a wait that was timed in the repeated hour doesn't add an hour" {
+  play(() => {
+    post = listed("Post office", zone: "Australia/Sydney")
+    scenarios.wait(24h * 33 + 7h + 30m)
+    ann = joined("ann")
+    seen = started(ann, post)
+    scenarios.wait(40m)
+    expect ann.send(Server.timer.finish(seen, :served)) == 40
+
+    timed = told(post, "02:30", "03:10", date: "2027-04-04")
+    shorter = told(post, "02:30", "03:05", date: "2027-04-04")
+    _ = ann.send(Server.waits.correct(own_waits(ann)[0].id, Edit.of(timed, shorter)))
+    expect own_waits(ann)[0].minutes == 35
   })
 }
 
