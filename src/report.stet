@@ -134,6 +134,18 @@ spec fn Report.fits(self, joined: Moment, left: Moment, clock: Zone, now: Moment
     and left - joined < 12h
 }
 
+// If the saved joining time still fits what's typed, it stays. Then so does the leaving time.
+pub spec fn Report.keeps_what_fits(self, saved: Wait, corrected: Wait, clock: Zone, now: Moment) -> Bool {
+  if not @is_within_calendar() { return true }
+  had_left = saved.joined + 1m * saved.minutes
+  (every left: Moment {
+    if @fits(saved.joined, left, clock, now) { corrected.joined == saved.joined }
+  })
+    and if @fits(corrected.joined, had_left, clock, now) {
+      corrected.minutes == (had_left - corrected.joined) / 1m
+    }
+}
+
 spec fn Report.ends_at(self, left: Moment, clock: Zone) -> Bool {
   reads(clock, left, @date, @left)
     or (@date.plus_days(1) is some(next_day) and reads(clock, left, next_day, @left))

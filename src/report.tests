@@ -87,7 +87,7 @@ test "clocks that change at midnight, or by half an hour or two hours" {
 // ## Every clock change, against someone who watches the clock
 
 // Each change in 2027, in one of the zones that make it at that moment and by those offsets.
-fn clock_changes() -> List<(Text, Moment)> {
+pub fn clock_changes() -> List<(Text, Moment)> {
   new_year = time.parse("2027-01-01T00:00:00Z") else panic("not a moment")
   var changes = Map<(Moment, Int, Int), (Text, Moment)>()
   for name in tzdata.names() {

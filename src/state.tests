@@ -26,6 +26,14 @@ fn sample_state() -> State {
   sample
 }
 
+// A State in which Ann has one wait, whose id is "1".
+pub fn with_one_wait(wait: Wait, zone_name: Str) -> State {
+  var db = State {}
+  db.counters.insert(wait.counter_id, Counter { ..post_office, zone: zone_name })
+  report(edit db, "ann", "1", wait)
+  db
+}
+
 // Makes an edit to the sample as `user_id`, and returns the name of the rule that it breaks.
 fn broken_rule(user_id: Str, role: Role, make_edit: fn(edit State)) -> Text? {
   before = sample_state()

@@ -58,6 +58,10 @@ export mutation correct(edit db: State, edit tx: Tx, id: Text, change: Edit<Repo
     db.wait_of(old tx.user_id, id) == meant and db.keeps_other_waits(old db, id)
   }
 
+  claim if succeeds {
+    keeps_untouched_times(old db, db, old tx.user_id, id, change, old tx.now)
+  }
+
   saved = db.own_wait(tx, id)
   was = OwnWait(db, id, saved).report
   report = change.over(was)
@@ -106,4 +110,21 @@ spec fn correction(db: State, member_id: Str, id: Str, change: Edit<Report>, now
   has_new_times = (typed.date, typed.joined, typed.left) != (was.date, was.joined, was.left)
   timed = if is_moved or has_new_times { try meaning(db, typed, now) } else { saved }
   Wait { ..timed, outcome: typed.outcome }
+}
+
+// A correction doesn't move a time that the member left alone, unless it changes the time zone.
+spec fn keeps_untouched_times(
+  before: State,
+  after: State,
+  member_id: Str,
+  id: Str,
+  change: Edit<Report>,
+  now: Moment,
+) -> Bool {
+  saved = before.wait_of(member_id, id) else return false
+  corrected = after.wait_of(member_id, id) else return false
+  counter = before.counters.row(saved.counter_id) else return false
+  typed = change.over(Report(saved, counter.clock())) catch _ { return false }
+  before.counters.row(typed.counter_id)?.zone != counter.zone
+    or typed.keeps_what_fits(saved, corrected, counter.clock(), now)
 }

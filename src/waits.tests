@@ -1,5 +1,6 @@
 import tasks
 import test_tabs { BrowserTab, css, open_tab }
+import server/saved_state
 import server/scenarios { TestClient, anonymous, becomes_true, kill, start }
 import ./account { joined, sign_in_by_form, signed_in }
 import ./counters { Details }
@@ -7,7 +8,7 @@ import ./curves
 import ./main { play }
 import ./manage { counter_now, listed, retire }
 import ./people { invited }
-import ./report { told }
+import ./report { clock_changes, told }
 import ./timer { started }
 
 with scenarios
@@ -133,6 +134,33 @@ test "correcting a wait that was timed in the repeated hour doesn't add an hour"
     _ = ann.send(Server.waits.correct(own_waits(ann)[0].id, Edit.of(timed, shorter)))
     expect own_waits(ann)[0].minutes == 35
   })
+}
+
+// Both ends are in minutes after the clocks changed.
+fn wait_around(change: Moment, from: Int, to: Int) -> Wait {
+  Wait { counter_id: "post", joined: change + 1m * from, minutes: to - from, outcome: :served }
+}
+
+test "around every clock change, a correction moves each time by just as much as was typed" {
+  set_time_limit(2m)
+
+  // Where an end was, and where it's moved to, which is on the same side of the change.
+  moves = [
+    (-130, -130), (-130, -20), (-20, -20), (-1, -29), (0, 29), (20, 20), (130, 25), (130, 135),
+  ]
+  for (name, change) in clock_changes() {
+    var tx = saved_state.fake_tx("ann", change + 48h)
+    for (from, new_from) in moves {
+      for (to, new_to) in moves {
+        if to < from or new_to < new_from { continue }
+        (saved, meant) = (wait_around(change, from, to), wait_around(change, new_from, new_to))
+        var db = state.with_one_wait(saved, name)
+        clock = db.counter("post").clock()
+        _ = correct(edit db, edit tx, "1", Edit.of(Report(saved, clock), Report(meant, clock)))
+        expect db.own_wait(tx, "1") == meant
+      }
+    }
+  }
 }
 
 // ## Through the page
