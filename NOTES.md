@@ -40,6 +40,7 @@ This says exactly how far rule 3 goes. Signing in, in any role, shows no more ab
 - A percentage is never rounded to 0%, 50% or 100%. It reads "just over 50%", for example.
 - The first screen lists counters by name, with those that have no reports last. Its curves cover all time. A counter's own screen can narrow them to the last 30 or 90 days, including today.
 - Times are those on the counter's clock. A leaving time that's before the joining time means the next day, and a time that the clock shows twice means the earliest that fits.
+- In a correction, such a time stays on the side of the clock change that it was on, if it fits there. A wait that's moved to a counter in another time zone is read afresh.
 - A wait lasts less than 12 hours, and can be reported for up to 365 days. After that its member can still delete it, or correct how it ended.
 - A retired counter keeps its curves, and its waits can still be corrected or deleted.
 - No two counters have the same name, whatever its case.

@@ -61,6 +61,56 @@ pub fn Report.to_wait(self, clock: Zone, now: Moment) -> Wait {
   }
 }
 
+// Reads this as a correction of `saved`. A time that the clock showed twice stays on the side of
+// the clock change that it was on, if it fits there.
+pub fn Report.to_correction_of(self, saved: Wait, clock: Zone, now: Moment) -> Wait {
+  claim succeeds == (@to_wait(clock, now) succeeds)
+  claim if succeeds {
+    result.outcome == @outcome and result.counter_id == @counter_id and result.left() <= now
+  }
+
+  claim if succeeds and @is_within_calendar() {
+    any left: Moment {
+      @fits(result.joined, left, clock, now) and result.minutes == (left - result.joined) / 1m
+    }
+  }
+
+  claim if succeeds { @keeps_what_fits(saved, result, clock, now) }
+
+  // If both times fit at the offsets from UTC that the saved ones had, those are what's meant.
+  claim every joined: Moment {
+    every left: Moment {
+      if @is_within_calendar()
+          and @fits(joined, left, clock, now)
+          and clock.offset_at(joined).seconds == clock.offset_at(saved.joined).seconds
+          and clock.offset_at(left).seconds == clock.offset_at(saved.left()).seconds {
+        succeeds and result.joined == joined and result.minutes == (left - joined) / 1m
+      }
+    }
+  }
+
+  var wait = @to_wait(clock, now)
+  starts = moments_showing(clock, @date, @joined)
+  if starts.first_where(start => are_on_one_side(clock, start, saved.joined)) is some(joined) {
+    wait = @wait_from(joined, clock, now) catch _ { wait }
+  }
+
+  for left in @leavings(clock) {
+    if are_on_one_side(clock, left, saved.left())
+        and wait.joined <= left <= now
+        and Minutes.of((left - wait.joined) / 1m) is some(minutes) {
+      proof leavings_are_a_day_apart(self, left, clock)
+      return Wait { ..wait, minutes }
+    }
+  }
+
+  wait
+}
+
+fn are_on_one_side(clock: Zone, one: Moment, other: Moment) -> Bool {
+  clock.offset_at(one).seconds == clock.offset_at(other).seconds
+}
+
 fn Report.wait_from(self, joined: Moment, clock: Zone, now: Moment) -> Wait {
   spec is_start = @is_within_calendar() and reads(clock, joined, @date, @joined)
   claim if succeeds and is_start {
@@ -106,9 +156,16 @@ fn Report.first_leaving(self, joined: Moment, clock: Zone) -> Moment? {
     }
   }
 
-  next_day = try @date.plus_days(1)
-  candidates = moments_showing(clock, @date, @left) + moments_showing(clock, next_day, @left)
-  candidates.filter(moment => moment >= joined).min()
+  @leavings(clock).filter(moment => moment >= joined).min()
+}
+
+fn Report.leavings(self, clock: Zone) -> List<Moment> {
+  claim if @is_within_calendar() {
+    every left: Moment { result.has(left) == @ends_at(left, clock) }
+  }
+
+  next_day = @date.plus_days(1) else return []
+  moments_showing(clock, @date, @left) + moments_showing(clock, next_day, @left)
 }
 
 // When clocks change, they skip some times and show others twice.
@@ -135,7 +192,13 @@ spec fn Report.fits(self, joined: Moment, left: Moment, clock: Zone, now: Moment
 }
 
 // If the saved joining time still fits what's typed, it stays. Then so does the leaving time.
-pub spec fn Report.keeps_what_fits(self, saved: Wait, corrected: Wait, clock: Zone, now: Moment) -> Bool {
+pub spec fn Report.keeps_what_fits(
+  self,
+  saved: Wait,
+  corrected: Wait,
+  clock: Zone,
+  now: Moment,
+) -> Bool {
   if not @is_within_calendar() { return true }
   had_left = saved.joined + 1m * saved.minutes
   (every left: Moment {
@@ -171,3 +234,16 @@ spec fn reads(clock: Zone, moment: Moment, date: time.Date, typed: time.TimeOfDa
 
 // The zone library promises nothing about the first and last years that a date can have.
 spec fn Report.is_within_calendar(self) -> Bool { 0 < @date.year < 9998 }
+
+// ## Lemmas
+
+proof fn leavings_are_a_day_apart(report: Report, left: Moment, clock: Zone) {
+  claim every other: Moment {
+    if report.is_within_calendar()
+        and report.ends_at(left, clock)
+        and report.ends_at(other, clock)
+        and are_on_one_side(clock, other, left) {
+      other == left or other == left + 24h or left == other + 24h
+    }
+  }
+}

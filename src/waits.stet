@@ -65,12 +65,15 @@ export mutation correct(edit db: State, edit tx: Tx, id: Text, change: Edit<Repo
   saved = db.own_wait(tx, id)
   was = OwnWait(db, id, saved).report
   report = change.over(was)
+  counter = db.counter(report.counter_id)
 
   // If the times are as they were, they aren't read again. They may be over a year old by now.
   corrected = if (Report { ..was, outcome: report.outcome }) == report {
     Wait { ..saved, outcome: report.outcome }
+  } else if counter.zone == db.counter(saved.counter_id).zone {
+    report.to_correction_of(saved, counter.clock(), tx.now)
   } else {
-    report.to_wait(db.counter(report.counter_id).clock(), tx.now)
+    report.to_wait(counter.clock(), tx.now)
   }
 
   db.correct_wait(tx, id, corrected)
@@ -108,8 +111,14 @@ spec fn correction(db: State, member_id: Str, id: Str, change: Edit<Report>, now
   is_moved = typed.counter_id != was.counter_id
   if is_moved and not db.is_open(typed.counter_id) { return none }
   has_new_times = (typed.date, typed.joined, typed.left) != (was.date, was.joined, was.left)
-  timed = if is_moved or has_new_times { try meaning(db, typed, now) } else { saved }
+  timed = if is_moved or has_new_times { try new_meaning(db, typed, saved, now) } else { saved }
   Wait { ..timed, outcome: typed.outcome }
+}
+
+spec fn new_meaning(db: State, report: Report, saved: Wait, now: Moment) -> Wait? {
+  counter = try db.counters.row(report.counter_id)
+  if db.counters.row(saved.counter_id)?.zone != counter.zone { return meaning(db, report, now) }
+  report.to_correction_of(saved, counter.clock(), now) catch _ { return none }
 }
 
 // A correction doesn't move a time that the member left alone, unless it changes the time zone.
