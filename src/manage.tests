@@ -117,3 +117,10 @@ test "an edit doesn't bring a retired counter back, or give it another's name" {
     expect counter_now(id) == Counter { id, details: named("Mail"), is_retired: true }
   })
 }
+
+test "a second space doesn't make a name a new one" {
+  play(() => {
+    _ = listed("Post office")
+    expect listed("Post  office") fails e and e.message == "Another counter already has that name."
+  })
+}
