@@ -124,3 +124,58 @@ test "a second space doesn't make a name a new one" {
     expect listed("Post  office") fails e and e.message == "Another counter already has that name."
   })
 }
+
+// ## Names that look alike
+
+table Gap        | text: Str {
+  space          | " "
+  two_spaces     | "  "
+  tab            | "\t"
+  line_break     | "\n"
+  no_break_space | "\u{a0}"
+  thin_space     | "\u{2009}"
+}
+
+// What can come along unseen when a name is pasted.
+table Unseen       | text: Str {
+  nothing          | ""
+  zero_width_space | "\u{200b}"
+  soft_hyphen      | "\u{ad}"
+  direction_mark   | "\u{200e}"
+  word_joiner      | "\u{2060}"
+  byte_order_mark  | "\u{feff}"
+}
+
+type Word = post | office | postoffice
+data Spelling { gap: Gap, unseen: Unseen, is_upper: Bool }
+
+fn spelled(words: [Word], spelling: Spelling) -> Text {
+  (gap, unseen) = (spelling.gap.text, spelling.unseen.text)
+  name = words.map(word => "{unseen}{word.name}{unseen}").join(gap)
+  if spelling.is_upper { name.upper_ascii() } else { name }
+}
+
+fn accepts(names: [Text]) -> Bool {
+  var db = state.empty_state()
+  for i, name in names {
+    save(edit db, "{i}", named(name), false) catch _ { return false }
+  }
+
+  true
+}
+
+test "a second counter is accepted just when its name has other words" (
+  words: [Word; 2],
+  other_words: [Word; 2],
+  one: Spelling,
+  other: Spelling,
+) {
+  first = spelled(words, one)
+  expect not accepts([copy first, spelled(words, other)])
+  expect accepts([first, spelled(other_words, other)]) == (other_words != words)
+}
+
+test "a name has to show something" (gap: Gap, unseen: Unseen) {
+  name: Text = "{unseen.text}{gap.text}{unseen.text}"
+  expect state.CounterName.of(name) is none or not accepts([name])
+}

@@ -26,6 +26,8 @@ fn sample_state() -> State {
   sample
 }
 
+pub fn empty_state() -> State { State {} }
+
 // A State in which Ann has one wait, whose id is "1".
 pub fn with_one_wait(wait: Wait, zone_name: Str) -> State {
   var db = State {}
