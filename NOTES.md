@@ -43,6 +43,6 @@ This says exactly how far rule 3 goes. Signing in, in any role, shows no more ab
 - In a correction, such a time stays on the side of the clock change that it was on, if it fits there. A wait that's moved to a counter in another time zone is read afresh.
 - A wait lasts less than 12 hours, and can be reported for up to 365 days. After that its member can still delete it, or correct how it ended.
 - A retired counter keeps its curves, and its waits can still be corrected or deleted.
-- No two counters have the same name, whatever its case.
+- No two counters have the same name, whatever its case, its invisible characters or the spaces between its words.
 - A disabled member's waits still count.
 - A member has one timer at most, and it counts only once it's finished. One that has run for 12 hours, or whose counter has been retired, can only be discarded.

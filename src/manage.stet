@@ -30,18 +30,26 @@ export mutation set_retired(_: Staff, edit db: State, seen: Seen<Counter>, is_re
 
 fn save(edit db: State, id: Str, details: Details, is_retired: Bool) {
   Details { name, address, hours, zone } = details
-  check_name_is_free(db, id, name)
+  check_name(db, id, name)
   check_zone(db, id, zone)
   db.counters.put(id, state.Counter { name, address, hours, zone, is_retired })
 }
 
 // Members pick a counter by its name, so two with one name would split their reports.
-fn check_name_is_free(db: State, id: Str, name: Str) {
+fn check_name(db: State, id: Str, name: Str) {
+  words = visible_words(name)
+  if words.is_empty() { fail calls.invalid("Enter a name.", field: "name") }
   for (other_id, other) in db.all_counters() {
-    if other_id != id and unicode.name_key(other.name) == unicode.name_key(name) {
+    if other_id != id and visible_words(other.name) == words {
       fail calls.invalid("Another counter already has that name.", field: "name")
     }
   }
+}
+
+// A browser shows a run of spaces as one, and some characters not at all.
+fn visible_words(name: Str) -> Text {
+  visible = unicode.split_where(name, unicode.is_default_ignorable).join("")
+  unicode.name_key(unicode.words(visible).join(" "))
 }
 
 fn check_zone(db: State, id: Str, zone: Str) {
