@@ -67,6 +67,16 @@ test "a name that's taken and an unknown zone are explained" with test_tabs {
   })
 }
 
+test "Enter keeps the zone Iran, though Europe/Tirane has those letters too" with test_tabs {
+  play(() => {
+    tab = signed_in("admin").open_tab("/manage")
+    tab.click("List a counter")
+    tab.type("Time zone of its clock", "Iran")
+    tab.press("enter")
+    expect tab.value("Time zone of its clock") == "Iran"
+  })
+}
+
 test "neither a member nor a visitor can change the list" with test_tabs {
   play(() => {
     (id, ann) = (listed("Post office"), joined("ann"))
