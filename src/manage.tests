@@ -77,6 +77,22 @@ test "Enter keeps the zone Iran, though Europe/Tirane has those letters too" wit
   })
 }
 
+test "Enter picks the zone whose whole name was typed, whichever others match" with test_tabs {
+  set_time_limit(2m)
+  names = tzdata.names()
+  lowered = names.map(name => name.lower_ascii())
+  play(() => {
+    tab = signed_in("admin").open_tab("/manage")
+    tab.click("List a counter")
+    for i, name in lowered {
+      if lowered.count(other => other.contains(name)) == 1 { continue }
+      tab.type("Time zone of its clock", name.replace("_", " "))
+      tab.press("enter")
+      expect tab.value("Time zone of its clock") == names[i]
+    }
+  })
+}
+
 test "neither a member nor a visitor can change the list" with test_tabs {
   play(() => {
     (id, ann) = (listed("Post office"), joined("ann"))
