@@ -55,7 +55,7 @@ pub view CounterEditor(counter: Counter, zones: List<Text>, on.close) {
 
 view CounterFields(edit counter: Draft<Details>, zones: List<Text>) {
   live typed_zone = @counter.zone.text()
-  live matches = zones.filter(zone => text_search.contains(zone, @typed_zone.replace(" ", "_")))
+  live matches = matching(zones, @typed_zone.replace(" ", "_"))
 
   <Field label="Name" value={edit @counter.name} placeholder="Post office" required/>
   <Field label="Address (optional)" value={edit @counter.address}/>
@@ -77,4 +77,10 @@ view CounterFields(edit counter: Draft<Details>, zones: List<Text>) {
     </label>
     <small class="muted">"This decides when noon is. It's fixed once a wait is reported."</small>
   </div>
+}
+
+// Enter picks the first, so a zone whose whole name was typed goes there.
+fn matching(zones: [Text], typed: Str) -> List<Text> {
+  found = zones.filter(zone => text_search.contains(zone, typed))
+  found.sorted_by(zone => not text_search.equals_no_case(zone, typed))
 }
