@@ -21,6 +21,10 @@ import ./state { database }
 // proofs in anonymity.stet.
 claim never uses state.State.observations except [curves.overview, curves.one]
 
+// Another query could do the same by calling curves.one with a `now` of its own. This doesn't cover
+// one that's added to curves.stet.
+claim never uses curves.one except [curves.add_routes]
+
 fn main() {
   system.private_file_modes()  // so that this machine's other users can't read what it saves
   host = settings.host("HOST") else "127.0.0.1"
