@@ -106,6 +106,15 @@ pub State is saved_state.Stored {
     kept_counters = tx.keeps_rule("a counter is never removed", counters_stay)
     proved require kept_counters
 
+    // With any other, every query that reads the counter's clock would panic.
+    zones_exist = counters.all_new_values(
+      before.counters,
+      counter => counter.zone,
+      name => tzdata.load(name) is not none,
+    )
+    kept_known_zones = tx.keeps_rule("a counter's time zone is a known one", zones_exist)
+    proved require kept_known_zones
+
     zones_stay = counters.all_changes(before.counters, (id, was, counter) => {
       was is none or was?.zone == counter?.zone or waits.count_by(it => it.counter, id) == 0
     })

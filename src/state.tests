@@ -63,6 +63,12 @@ test "a counter is never removed" {
   expect broken_rule("cy", :admin, db => db.counters.remove("post")) == "a counter is never removed"
 }
 
+test "a counter's time zone is a known one" {
+  lost = Counter { ..post_office, zone: "Atlantis" }
+  expect broken_rule("cy", :admin, db => db.counters.put(each("old", "new"), lost))
+    == "a counter's time zone is a known one"
+}
+
 test "a counter that has waits keeps its time zone" {
   moved = Counter { ..post_office, zone: "Asia/Tokyo" }
   expect broken_rule("cy", :admin, db => db.counters.put("old", moved)) is none
