@@ -11,6 +11,10 @@ pub data Counter { key id: Text, details: Details, is_retired: Bool }
 pub Counter is fields.Fields
 
 pub fn Counter.new(id: Str, saved: state.Counter) -> Counter {
+  claim result.id == id and result.is_retired == saved.is_retired
+  claim result.details.name == saved.name and result.details.zone == saved.zone
+  claim result.details.address == saved.address and result.details.hours == saved.hours
+
   state.Counter { name, address, hours, zone, is_retired } = saved
   Counter { id, details: Details { name, address, hours, zone }, is_retired }
 }

@@ -106,3 +106,7 @@ pub spec fn State.keeps_other_waits(self, before: State, id: Str) -> Bool {
 pub spec fn State.keeps_all_waits(self, before: State) -> Bool {
   identical(@waits, before.waits) and identical(@reporters, before.reporters)
 }
+
+pub spec fn State.keeps_all_timers(self, before: State) -> Bool {
+  identical(@timers, before.timers)
+}

@@ -11,13 +11,26 @@ pub data OwnWait { key id: Text, counter_name: Text, report: Report, minutes: In
 pub OwnWait is fields.Fields
 
 fn OwnWait.new(db: State, id: Str, wait: Wait) -> OwnWait {
+  claim succeeds == db.counters.has(wait.counter_id)
+  claim if succeeds and db.counters.row(wait.counter_id) is some(listed) {
+    result.id == id
+      and result.minutes == wait.minutes
+      and result.report == Report(wait, listed.clock())
+  }
+
   counter = db.counter(wait.counter_id)
   report = Report(wait, counter.clock())
   OwnWait { id, counter_name: counter.name, report, minutes: wait.minutes }
 }
 
-// Gives the latest first.
 export query mine(user: User, db: State) -> List<OwnWait> {
+  // A counter is never removed, so nobody is refused their list.
+  claim if fails {
+    any id: Text {
+      db.wait_of(user.id, id) is some(wait) and not db.counters.has(wait.counter_id)
+    }
+  }
+
   claim if succeeds {
     every own in result {
       shown(db, user.id, own.id) == own.report
@@ -31,8 +44,14 @@ export query mine(user: User, db: State) -> List<OwnWait> {
     }
   }
 
-  latest_first = db.own_waits(user).sorted_by(((_, wait)) => wait.joined).reversed()
-  latest_first.map(((id, wait)) => OwnWait(db, id, wait))
+  latest_first(db.own_waits(user)).map(((id, wait)) => OwnWait(db, id, wait))
+}
+
+fn latest_first(waits: [(Text, Wait)]) -> List<(Text, Wait)> {
+  claim every row in result { waits.has(row) }
+  claim every row in waits { result.has(row) }
+
+  waits.sorted_by(((_, wait)) => wait.joined).reversed()
 }
 
 export mutation add(edit db: State, edit tx: Tx, report: Report) {
@@ -46,6 +65,8 @@ export mutation add(edit db: State, edit tx: Tx, report: Report) {
       and new.outcome == report.outcome
       and db.has_gained(old db, old tx.user_id, new)
   }
+
+  claim db.keeps_all_timers(old db)
 
   wait = report.to_wait(db.counter(report.counter_id).clock(), tx.now)
   db.add_wait(edit tx, wait)
@@ -61,6 +82,9 @@ export mutation correct(edit db: State, edit tx: Tx, id: Text, change: Edit<Repo
   claim if succeeds {
     keeps_untouched_times(old db, db, old tx.user_id, id, change, old tx.now)
   }
+
+  claim if succeeds { shown(db, old tx.user_id, id) == result }
+  claim db.keeps_all_timers(old db)
 
   saved = db.own_wait(tx, id)
   was = OwnWait(db, id, saved).report
@@ -86,6 +110,8 @@ export mutation delete(edit db: State, edit tx: Tx, id: Text, seen: Seen<Report>
   claim if succeeds {
     db.wait_of(old tx.user_id, id) is none and db.keeps_other_waits(old db, id)
   }
+
+  claim db.keeps_all_timers(old db)
 
   seen.check_unchanged(OwnWait(db, id, db.own_wait(tx, id)).report)
   db.delete_wait(tx, id)
