@@ -1,11 +1,13 @@
 // What a visitor can and can't learn by watching the curves, as NOTES.md lists it.
+import calls { Seen }
+import test_tabs { BrowserTab, open_tab }
 import server/scenarios { anonymous, wait }
 import ./account { joined }
 import ./main { play }
 import ./manage { listed }
 import ./report { told }
 import ./timer { started }
-import ./waits
+import ./waits { own_waits }
 
 with scenarios
 
@@ -64,5 +66,31 @@ test "a timer doesn't show while it runs or when it's discarded, but does as soo
     expect look_at(post) == at_first
     expect ann.send(Server.timer.finish(anns, :gave_up)) == 7
     expect afternoon_counts(post) == [1, 1, 1]
+  })
+}
+
+// Returns all that an open screen is sent during a step, and in the next three seconds.
+fn overheard(tab: BrowserTab, step: fn()) -> Text {
+  earlier = tab.received_text().size
+  step()
+  wait(3s)
+  Text(tab.received_text()[earlier..])
+}
+
+test "an open screen hears nothing of a timer, and the same of a wait whoever reports it"
+    with test_tabs {
+  play(() => {
+    (post, ann, bo) = (listed("Post office"), joined("ann"), joined("bo"))
+    tab = open_tab(if each(true, false) { "/" } else { "/counters/{post}" })
+    wait(1s)
+    expect overheard(tab, () => { _ = started(ann, post) }) == ""
+
+    anns = told(post, "09:00", "09:20")
+    bos = told(post, "10:15", "10:35", date: "2027-02-25")
+    of_anns = overheard(tab, () => ann.send(Server.waits.add(anns)))
+    expect of_anns.contains(`"typical":20`)
+    ann.send(Server.waits.delete(own_waits(ann)[0].id, Seen.of(anns)))
+    wait(3s)
+    expect overheard(tab, () => bo.send(Server.waits.add(bos))) == of_anns
   })
 }
