@@ -91,12 +91,12 @@ pub fn Report.to_correction_of(self, saved: Wait, clock: Zone, now: Moment) -> W
 
   var wait = @to_wait(clock, now)
   starts = moments_showing(clock, @date, @joined)
-  if starts.first_where(start => are_on_one_side(clock, start, saved.joined)) is some(joined) {
+  if starts.first_where(start => share_an_offset(clock, start, saved.joined)) is some(joined) {
     wait = @wait_from(joined, clock, now) catch _ { wait }
   }
 
   for left in @leavings(clock) {
-    if are_on_one_side(clock, left, saved.left())
+    if share_an_offset(clock, left, saved.left())
         and wait.joined <= left <= now
         and Minutes.of((left - wait.joined) / 1m) is some(minutes) {
       proof leavings_are_a_day_apart(self, left, clock)
@@ -107,7 +107,7 @@ pub fn Report.to_correction_of(self, saved: Wait, clock: Zone, now: Moment) -> W
   wait
 }
 
-fn are_on_one_side(clock: Zone, one: Moment, other: Moment) -> Bool {
+fn share_an_offset(clock: Zone, one: Moment, other: Moment) -> Bool {
   clock.offset_at(one).seconds == clock.offset_at(other).seconds
 }
 
@@ -242,7 +242,7 @@ proof fn leavings_are_a_day_apart(report: Report, left: Moment, clock: Zone) {
     if report.is_within_calendar()
         and report.ends_at(left, clock)
         and report.ends_at(other, clock)
-        and are_on_one_side(clock, other, left) {
+        and share_an_offset(clock, other, left) {
       other == left or other == left + 24h or left == other + 24h
     }
   }
