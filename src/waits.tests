@@ -236,6 +236,25 @@ test "a report needs an ending and sensible times, and what was typed stays" wit
   })
 }
 
+// On March 8, 2026, New York's clocks went from 02:00 to 03:00.
+test "a leaving time that the clocks skipped is refused for that reason" with test_tabs {
+  play(() => {
+    (post, ann) = (listed("Post office", zone: "America/New_York"), joined("ann"))
+    (date, joined_at) = each(("2026-03-08", "01:50"), ("2026-03-07", "23:50"))
+    tab = ann.open_tab("/report?counter={post}")
+    tab.type("Day", date)
+    fill_in(tab, joined_at, "02:30", "I was served")
+    tab.click("Report it")
+    expect tab.texts(css(".field-error"))
+      == ["The clocks skipped that time when they went forward."]
+    expect tab.attribute("Left the line", "aria-invalid") == "true"
+
+    ann.send(Server.waits.add(told(post, "01:50", "03:10", date: "2026-03-08")))
+    ann.send(Server.waits.add(told(post, "23:50", "02:30", date: "2026-03-08")))
+    expect own_waits(ann).map(own => own.minutes) == [160, 20]
+  })
+}
+
 test "a wait is reported once, whatever the network does" with test_tabs {
   play(() => {
     (post, ann) = (listed("Post office"), joined("ann"))
