@@ -113,6 +113,30 @@ fn watch(shown: [LocalTime], report: Report) -> (Int, Int)? {
   none
 }
 
+// Returns what's wrong with a report for which `watch` finds no wait.
+fn fault_in(shown: [LocalTime], report: Report) -> calls.CallError {
+  skipped = "The clocks skipped that time when they went forward."
+  start = shown.find(LocalTime { date: report.date, time: report.joined })
+    else return calls.invalid(skipped, field: "joined")
+  if jumps_over(shown[start..start + 720], report.left) {
+    return calls.invalid(skipped, field: "left")
+  }
+
+  calls.invalid("This has to be after you joined, by less than 12 hours.", field: "left")
+}
+
+fn jumps_over(shown: [LocalTime], typed: time.TimeOfDay) -> Bool {
+  for minute in 1..shown.size {
+    (from, to) = (shown[minute - 1], shown[minute])
+    for date in [from.date, to.date] {
+      reading = (date, typed)
+      if (from.date, from.time) < reading < (to.date, to.time) { return true }
+    }
+  }
+
+  false
+}
+
 test "around every clock change in the world, a wait is what watching the clock gives" {
   set_time_limit(2m)
   changes = clock_changes()
@@ -141,7 +165,7 @@ test "around every clock change in the world, a wait is what watching the clock 
           expect wait.joined == first + 1m * start and wait.minutes == minutes
           expect Report(wait, clock) == report
         } else {
-          expect report.to_wait(clock, change + 48h) fails e and e.kind is :invalid
+          expect report.to_wait(clock, change + 48h) fails e and e == fault_in(shown, report)
         }
       }
     }
