@@ -40,6 +40,7 @@ Curves stay live, with their 30-day and 90-day views, and this is the accepted l
 - A percentage is never rounded to 0%, 50% or 100%. It reads "just over 50%", for example.
 - The first screen lists counters by name, with those that have no reports last. Its curves cover all time. A counter's own screen can narrow them to the last 30 or 90 days, including today.
 - Times are those on the counter's clock. A leaving time that's before the joining time means the next day.
+- A time that the clocks skipped is refused for that reason. For a leaving time, that's only if they jumped less than 12 hours after the member joined. Otherwise it's refused as too early or too late.
 - In a new report, a time that the clock shows twice means the earliest that fits. So when New York's clocks go back, 01:50 to 02:10 is 80 minutes.
 - In a correction, such a time stays on the side of the clock change that it was on, if it fits there. A wait that's moved to a counter in another time zone is read afresh.
 - A wait lasts less than 12 hours, and can be reported for up to 365 days. After that its member can still delete it, or correct how it ended.

@@ -53,8 +53,7 @@ pub fn Report.to_wait(self, clock: Zone, now: Moment) -> Wait {
   }
 
   starts = moments_showing(clock, @date, @joined)
-  first = starts.first()
-    else fail calls.invalid("The clocks skipped that time when they went forward.", field: "joined")
+  first = starts.first() else fail skipped_time("joined")
   @wait_from(first, clock, now) catch refusal {
     second = starts.get(1) else fail refusal
     @wait_from(second, clock, now)
@@ -132,8 +131,8 @@ fn Report.wait_from(self, joined: Moment, clock: Zone, now: Moment) -> Wait {
     fail calls.invalid("That's more than a year ago.", field: "date")
   }
 
-  left = @first_leaving(joined, clock) else fail not_soon_after()
-  minutes = Minutes.of((left - joined) / 1m) else fail not_soon_after()
+  left = @first_leaving(joined, clock) else fail @leaving_refusal(joined, clock)
+  minutes = Minutes.of((left - joined) / 1m) else fail @leaving_refusal(joined, clock)
   if left > now {
     fail calls.invalid("That time hasn't come yet.", field: "left")
   }
@@ -141,8 +140,25 @@ fn Report.wait_from(self, joined: Moment, clock: Zone, now: Moment) -> Wait {
   Wait { counter_id: @counter_id, joined, minutes, outcome: @outcome }
 }
 
-fn not_soon_after() -> calls.CallError {
+// Says why the clock didn't show the leaving time in the 12 hours from `joined`.
+fn Report.leaving_refusal(self, joined: Moment, clock: Zone) -> calls.CallError {
+  for date in [0, 1].filter_map(days => @date.plus_days(days)) {
+    if jump_over(clock, date, @left) is some(jump) and joined < jump < joined + 12h {
+      return skipped_time("left")
+    }
+  }
+
   calls.invalid("This has to be after you joined, by less than 12 hours.", field: "left")
+}
+
+fn skipped_time(field: Str) -> calls.CallError {
+  calls.invalid("The clocks skipped that time when they went forward.", field: field)
+}
+
+// If the clocks skipped this time, returns the moment at which they did.
+fn jump_over(clock: Zone, date: time.Date, typed: time.TimeOfDay) -> Moment? {
+  :skipped(just_before, _) = clock.to_moment(LocalTime { date, time: typed }) else return none
+  clock.next_change(just_before)
 }
 
 fn Report.first_leaving(self, joined: Moment, clock: Zone) -> Moment? {

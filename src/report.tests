@@ -59,6 +59,13 @@ test "a wait counts the minutes that really passed when the clocks change" {
   expect wait_for("2027-03-14", "02:30", "03:10") fails e and e.message.contains("clocks skipped")
 }
 
+test "a skipped leaving time is only blamed if the clocks jumped within 12 hours of joining" {
+  expect wait_for("2027-03-13", "14:01", each("02:00", "02:59:59")) fails e
+    and e.message.contains("clocks skipped")
+  (date, joined) = each(("2027-03-13", "14:00"), ("2027-03-14", "03:00"))
+  expect wait_for(date, joined, "02:30") fails e and e.message.contains("after you joined")
+}
+
 test "a joining time that's shown twice means the second, if the first doesn't fit" {
   long = wait_for("2027-11-07", "01:30", "12:45")
   expect long.joined == time.parse("2027-11-07T06:30:00Z") and long.minutes == 675
