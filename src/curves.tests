@@ -195,6 +195,20 @@ test "a visitor reads the curves at any minute, and the counts behind them" with
   })
 }
 
+test "a phone shows the whole of the table of minutes" with test_tabs {
+  play(() => {
+    post = listed("Post office")
+    report_all(joined("ann"), post, "09", [(10, :gave_up), (20, :served), (35, :served)])
+    tab = open_tab("/counters/{post}")
+    for width in [360, 320] {
+      tab.resize(width, 800)
+      expect tab.texts(css("th")) == ["Minute", "In line", "Served", "Gave up", "Still waiting"]
+      expect tab.texts(css("td:last-child")) == ["100%", "50%", "0%"]
+      expect not tab.overflows_horizontally(css(":has(table), th, td"))
+    }
+  })
+}
+
 test "nothing is guessed past the longest wait, and a long axis can be zoomed" with test_tabs {
   play(() => {
     post = listed("Post office")
