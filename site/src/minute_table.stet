@@ -52,6 +52,7 @@ view MinuteTable(curve: Curve) {
     label="Minute by minute"
     empty="There are no reports."
     cards={false}
+    class="minutes"
   />
   <Pages table={@table}/>
 }

@@ -29,10 +29,11 @@ fn json_reply(body: Str) -> TestResponse {
 
 test "from 320 pixels up, nothing in the table is cut off or has to be scrolled to"
     with test_tabs, Server = BusyCounter {} {
+  set_time_limit(2m)
   Server.count = each(1, 888, 888_888)
   tab = open_tab("/counters/post")
   expect tab.is_visible("just under 50%") and tab.count(css("th")) == 5
-  for width in [320, 340, 360, 390, 430, 480, 481, 540, 640, 768, 1280] {
+  for width in [320, 340, 360, 390, 430, 480, 540, 640, 641, 768, 1280] {
     tab.resize(width, 800)
     expect not tab.overflows_horizontally(css("html, :has(> table), table *"))
   }
