@@ -22,18 +22,30 @@ fn afternoon_counts(counter_id: Str) -> List<Int> {
   )
 }
 
+fn exports() -> List<Text> {
+  scenarios.served_routes()
+    .filter_map(((_, path)) => path.strip_prefix("/_calls/").map(name => Text(name)))
+}
+
 // Before you add a query to this list, give it a proof in disclosure.stet.
 test "a visitor can call only the queries that have a proof, and the ways to get an account" {
   play(() => {
-    exports = scenarios.served_routes()
-      .filter_map(((_, path)) => path.strip_prefix("/_calls/").map(name => Text(name)))
-    open = exports.filter(
-      name => name.has('/') and anonymous().post("/_calls/{name}", "\{}").status() != 401
-    )
+    open = exports()
+      .filter(name => name.has('/') and anonymous().post("/_calls/{name}", "\{}").status() != 401)
     expect open.sorted() == [
       "account/join", "account/me", "account/sign_in", "counters/list", "curves/one",
       "curves/overview", "reset/send_link", "reset/set_password",
     ]
+  })
+}
+
+// The claims in main.stet keep every other file's exports from asking for a curve. They can't tell
+// those in curves.stet apart, and a third there could pass `one` a moment that its caller chose. A
+// member could then find each wait's date, by seeing when it leaves the last 30 days.
+test "curves.stet exports only the two queries that are proved to hide dates" {
+  play(() => {
+    expect exports().filter(name => name.starts_with("curves/")).sorted()
+      == ["curves/one", "curves/overview"]
   })
 }
 
