@@ -163,6 +163,14 @@ test "around every clock change, a correction moves each time by just as much as
   }
 }
 
+pub const limit_message = "You've added 20 waits in 24 hours. Try again later."
+
+// Each number, up to 743, gives a wait that overlaps none of the others.
+pub fn in_january(counter_id: Str, number: Int) -> Report {
+  (day, hour) = ((number / 24 + 1).zero_pad(2), (number % 24).zero_pad(2))
+  told(counter_id, "{hour}:00", "{hour}:10", date: "2027-01-{day}")
+}
+
 // ## Through the page
 
 pub fn fill_in(tab: BrowserTab, joined_at: Str, left_at: Str, ending: Str) {
@@ -252,6 +260,34 @@ test "a leaving time that the clocks skipped is refused for that reason" with te
     ann.send(Server.waits.add(told(post, "01:50", "03:10", date: "2026-03-08")))
     ann.send(Server.waits.add(told(post, "23:50", "02:30", date: "2026-03-08")))
     expect own_waits(ann).map(own => own.minutes) == [160, 20]
+  })
+}
+
+test "a member's 21st wait in 24 hours is refused, and nobody else's is" with test_tabs {
+  play(() => {
+    (post, permits, ann) = (listed("Post office"), listed("Permit desk"), joined("ann"))
+    scenarios.wait(1h)
+    for i in 0..20 {
+      ann.send(Server.waits.add(in_january(if i < 12 { post } else { permits }, i)))
+    }
+
+    pictures = anonymous().send(Server.curves.overview())
+
+    tab = ann.open_tab("/report?counter={post}")
+    fill_in(tab, "08:10", "08:35", "I was served")
+    tab.click("Report it")
+    expect tab.has_text(css("main"), limit_message) and tab.value("Left the line") == "08:35"
+    tab.visit("/counters/{permits}")
+    expect not tab.is_visible(limit_message)
+    tab.click("I'm in line now")
+    expect tab.is_visible(limit_message) and ann.send(Server.timer.current()) is none
+    expect anonymous().send(Server.curves.overview()) == pictures
+
+    joined("bo").send(Server.waits.add(in_january(post, 0)))
+    for staff in [invited("cy", :coordinator).0, signed_in("admin")] {
+      for i in 0..25 { staff.send(Server.waits.add(in_january(post, i))) }
+      expect staff.send(Server.timer.finish(started(staff, post), :served)) == 0
+    }
   })
 }
 
