@@ -84,6 +84,7 @@ pub fn State.add_wait(edit self, edit tx: saved_state.Tx, wait: Wait) {
   @check_no_overlap(tx.user_id, id, wait)
   @waits.insert(id, wait)
   @reporters.insert(id, tx.user_id)
+  @first_saved.insert(id, tx.now)
 }
 
 pub fn State.correct_wait(edit self, tx: saved_state.Tx, id: Str, wait: Wait) {
@@ -96,6 +97,7 @@ pub fn State.delete_wait(edit self, tx: saved_state.Tx, id: Str) {
   _ = @own_wait(tx, id)
   @waits.remove(id)
   @reporters.remove(id)
+  @first_saved.remove(id)
 }
 
 fn State.check_takes_waits(self, counter_id: Str) {

@@ -67,6 +67,9 @@ pub type State {
   // code can read its owner, and here the owner is the secret.
   reporters: store.Table<Text, Text, store.InMemory, ReporterIndexes> = store.Table(),
   timers: store.Table<Text, Timer> = store.Table(),  // by member id
+
+  // When each wait was first saved, by its id. Waits from before the daily limit have no row here.
+  first_saved: store.Table<Text, Moment> = store.Table(),
 }
 
 pub State is store.Tables
@@ -91,7 +94,7 @@ pub State is saved_state.Stored {
   // This runs after every change, whichever mutation, job or sign-up made it. If a rule is broken,
   // nothing is saved.
   fn rules(before: State, after: State, edit tx: saved_state.Tx) {
-    State { names, counters, waits, reporters, timers } = after
+    State { names, counters, waits, reporters, timers, first_saved } = after
     is_coordinator = tx.role >= Role.coordinator.rank()
 
     only_own_name = names.all_changes(before.names, (member_id, _, _) => member_id == tx.user_id)
@@ -165,6 +168,14 @@ pub State is saved_state.Stored {
       proved require if before.counts_nobody_twice() { after.counts_nobody_twice() }
     }
 
+    are_dated = waits.all_changes(before.waits, (id, _, _) => is_dated(before, after, id, tx.now))
+      and first_saved.all_changes(
+        before.first_saved,
+        (id, _, _) => is_dated(before, after, id, tx.now),
+      )
+    kept_dated = tx.keeps_rule("a wait has the time that it was first saved", are_dated)
+    proved require kept_dated
+
     only_own_timer = timers.all_changes(before.timers, (member_id, _, _) => member_id == tx.user_id)
     kept_own_timer = tx.keeps_rule("only its member can start or stop a timer", only_own_timer)
     proved require kept_own_timer
@@ -177,6 +188,15 @@ pub State is saved_state.Stored {
     kept_paired =
       checks.keeps_rule("a wait and its reporter are saved and deleted together", are_paired)
     proved require kept_paired
+  }
+}
+
+fn is_dated(before: State, after: State, id: Str, now: Moment) -> Bool {
+  saved = after.first_saved.get(id)
+  match (before.waits.has(id), after.waits.has(id)) {
+    (false, true) => saved == now
+    (true, true) => saved == before.first_saved.get(id)
+    (_, false) => saved is none
   }
 }
 

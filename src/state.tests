@@ -9,6 +9,7 @@ const anns_wait = Wait { counter_id: "post", joined: noon - 3h, minutes: 20, out
 const just_ended = Wait { counter_id: "post", joined: noon - 5m, minutes: 5, outcome: :served }
 
 fn report(edit db: State, member_id: Str, id: Str, wait: Wait) {
+  if not db.waits.has(id) { db.first_saved.put(id, noon) }
   db.waits.put(id, wait)
   db.reporters.put(id, member_id)
 }
@@ -16,6 +17,7 @@ fn report(edit db: State, member_id: Str, id: Str, wait: Wait) {
 fn delete(edit db: State, id: Str) {
   db.waits.remove(id)
   db.reporters.remove(id)
+  db.first_saved.remove(id)
 }
 
 fn sample_state() -> State {
@@ -130,9 +132,30 @@ test "a member's waits may touch, but one of 0 minutes can't be saved twice" {
 
 test "a wait and its reporter are saved and deleted together" {
   rule = "a wait and its reporter are saved and deleted together"
-  expect broken_rule("ann", :member, db => db.waits.put("2", just_ended)) == rule
-  expect broken_rule("ann", :member, db => db.waits.remove("1")) == rule
+  saved_alone = broken_rule("ann", :member, db => {
+    db.waits.put("2", just_ended)
+    db.first_saved.put("2", noon)
+  })
+
+  deleted_alone = broken_rule("ann", :member, db => {
+    db.waits.remove("1")
+    db.first_saved.remove("1")
+  })
+
+  expect saved_alone == rule and deleted_alone == rule
   expect broken_rule("ann", :member, db => db.reporters.remove("1")) == rule
+}
+
+test "a wait has the time that it was first saved" {
+  rule = "a wait has the time that it was first saved"
+  expect broken_rule("ann", :admin, db => db.first_saved.remove("1")) == rule
+  expect broken_rule("ann", :admin, db => db.first_saved.put(each("1", "2"), noon - 24h)) == rule
+  backdated = broken_rule("ann", :admin, db => {
+    report(edit db, "ann", "2", just_ended)
+    if each(true, false) { db.first_saved.put("2", noon - 1ms) } else { db.first_saved.remove("2") }
+  })
+
+  expect backdated == rule
 }
 
 test "only its member can start or stop a timer" {
