@@ -2,6 +2,7 @@
 // synced to a log on disk before the reply is sent.
 part access
 part anonymity
+part daily_limit
 part terms
 
 import calls
@@ -175,6 +176,13 @@ pub State is saved_state.Stored {
       )
     kept_dated = tx.keeps_rule("a wait has the time that it was first saved", are_dated)
     proved require kept_dated
+
+    within_limit = waits.all_changes(before.waits, (_, was, _) => {
+      was is not none or is_coordinator or after.count_recent(tx.user_id, tx.now) <= 20
+    })
+
+    kept_limit = tx.keeps_rule("a member never gains a 21st wait in 24 hours", within_limit)
+    proved require kept_limit
 
     only_own_timer = timers.all_changes(before.timers, (member_id, _, _) => member_id == tx.user_id)
     kept_own_timer = tx.keeps_rule("only its member can start or stop a timer", only_own_timer)

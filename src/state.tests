@@ -158,6 +158,20 @@ test "a wait has the time that it was first saved" {
   expect backdated == rule
 }
 
+// Ann has one wait already.
+fn report_more(edit db: State, member_id: Str, count: Int) {
+  for i in 1..=count { report(edit db, member_id, "more-{i}", shifted(-i, 1)) }
+}
+
+test "a member never gains a 21st wait in 24 hours" {
+  expect broken_rule("ann", :member, db => report_more(edit db, "ann", 19)) is none
+  expect broken_rule("bo", :member, db => report_more(edit db, "bo", 20)) is none
+  expect broken_rule("ann", each(:coordinator, :admin), db => report_more(edit db, "ann", 20))
+    is none
+  expect broken_rule("ann", :member, db => report_more(edit db, "ann", 20))
+    == "a member never gains a 21st wait in 24 hours"
+}
+
 test "only its member can start or stop a timer" {
   timer = Timer { counter_id: "post", joined: noon }
   expect broken_rule("ann", :member, db => db.timers.put("ann", timer)) is none

@@ -78,6 +78,26 @@ pub spec fn State.has_room_for(self, member_id: Str, wait: Wait, replaced_id: St
   }
 }
 
+// ## The daily limit
+
+pub spec fn State.is_at_limit(self, tx: saved_state.Tx) -> Bool {
+  tx.role < Role.coordinator.rank() and @recent_ids(tx.user_id, tx.now).size >= 20
+}
+
+// The member's waits that were first saved less than 24 hours ago.
+spec fn State.recent_ids(self, member_id: Str, now: Moment) -> [Text] {
+  @reporters.contents().keys().filter(id => {
+    @reporters.row(id) == member_id and @first_saved.row(id) is some(saved) and now - saved < 24h
+  })
+}
+
+proof fn same_ids(these: [Text], those: [Text]) {
+  require these.all_distinct(id => id) and those.all_distinct(id => id)
+  require every id in these { those.has(id) }
+  require every id in those { these.has(id) }
+  claim is_permutation(these, those)
+}
+
 // ## A member's rows
 
 pub spec fn State.wait_of(self, member_id: Str, id: Str) -> Wait? {

@@ -19,7 +19,7 @@ export query current(user: User, db: State) -> Running? {
 }
 
 export mutation start(user: User, edit db: State, edit tx: Tx, counter_id: Text) {
-  claim succeeds == ((old db).timer_of(user.id) is none and (old db).is_open(counter_id))
+  claim succeeds == ((old db).timer_of(user.id) is none and (old db).is_open(counter_id) and not (old db).is_at_limit(old tx))
   claim if succeeds {
     db.timer_of(tx.user_id) == state.Timer { counter_id, joined: tx.now.round_down(1m) }
   }
@@ -46,7 +46,8 @@ export mutation finish(
     == (meant is some(wait)
       and is_up_to_date(old db, user.id, seen)
       and (old db).is_open(wait.counter_id)
-      and (old db).has_room_for(old tx.user_id, wait, none))
+      and (old db).has_room_for(old tx.user_id, wait, none)
+      and not (old db).is_at_limit(old tx))
   claim if succeeds {
     meant is some(wait) and db.has_gained(old db, old tx.user_id, wait) and result == wait.minutes
   }

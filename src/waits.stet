@@ -59,7 +59,8 @@ export mutation add(edit db: State, edit tx: Tx, report: Report) {
   claim succeeds
     == (meant is some(new)
       and (old db).is_open(report.counter_id)
-      and (old db).has_room_for(old tx.user_id, new, none))
+      and (old db).has_room_for(old tx.user_id, new, none)
+      and not (old db).is_at_limit(old tx))
   claim if succeeds {
     meant is some(new)
       and new.outcome == report.outcome
