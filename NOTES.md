@@ -1,14 +1,14 @@
 # Notes
 
 ## Open questions
-- **Should there be a limit on one member's reports?** There's none. A script with one account added 26,000 waits in eight minutes, which nobody else can remove, and the first screen's query went from 4 ms to 40. A limit such as 20 a day would bound both, but would also stop someone who types in a notebook of old waits.
+None.
 
 ## Rules that must always hold
 | Who | May see | May do |
 |-|-|-|
 | A visitor, who isn't signed in | Every counter and its curves | Join |
 | A member | That, and their own waits and timer | Report or time a wait, and correct or delete their own |
-| A coordinator | That, and the list of accounts | That, and list, edit and retire counters, and invite or disable members |
+| A coordinator | That, and the list of accounts | That, with no daily limit, and list, edit and retire counters, and invite or disable members |
 | An admin | The same | That, and give out roles |
 
 1. Only the member who reported a wait can correct or delete it. Neither a coordinator nor an admin can strike one out.
@@ -22,9 +22,12 @@
 9. Only a coordinator or an admin can list or change a counter.
 10. A counter is never removed, so no wait loses its counter. A retired counter takes no new waits.
 11. A counter's time zone can't change while it has waits, since that would change their clock times.
+12. Nobody but a coordinator or an admin gains a wait while 20 of theirs were first saved in the last 24 hours, by any route, even from two devices at once.
+13. That limit never stops a member from correcting or deleting their own waits, and nobody else's reports use up their 20.
+14. Nobody is shown another member's count, or when their waits were saved.
 
 ### What a visitor can learn
-Curves stay live, with their 30-day and 90-day views, and this is the accepted limit of rule 3. Signing in, in any role, shows no more about other people's waits.
+Curves stay live, with their 30-day and 90-day views, and this is the accepted limit of rules 3 and 14. Signing in, in any role, shows no more about other people's waits.
 - **At one look:** the counters, and how many waits of each length and ending each has in its mornings and in its afternoons, for all time, the last 90 days and the last 30. Nothing else about a wait or a timer.
 - **By looking again:** when those counts change. They do so as soon as a wait is reported, corrected or deleted, and at the counter's midnight when one leaves a period.
 - **So a watcher can work out** the day of a wait that's under 90 days old. If they guess that a wait was timed, they also have its clock times, since it ended as it appeared. None of that names the member, though a coordinator might guess from who has just joined.
@@ -50,3 +53,10 @@ Curves stay live, with their 30-day and 90-day views, and this is the accepted l
 - A disabled member's waits still count.
 - A member has one timer at most, and it counts only once it's finished. One that has run for 12 hours, whose counter has been retired, or that overlaps a wait that they've reported there, can only be discarded.
 - A timer ends when the server hears of it. If a member has no connection it runs on, and they can correct the wait afterward.
+
+### The daily limit
+- Reported and timed waits count together, at all counters, whatever dates they give. Each counts for exactly 24 hours from when it was first saved, through corrections and restarts. A deleted wait no longer counts.
+- At the limit, reporting a wait, starting a timer and finishing one are each refused with "You've added 20 waits in 24 hours. Try again later." A running timer stays, and can be discarded.
+- A request that would be refused anyway, as at a retired counter, gets that reason instead.
+- The role that matters is the one held when asking. So if a coordinator is made a member, what they saved in the last 24 hours counts.
+- Waits that were saved before there was a limit stay in their curves, and never count toward it.

@@ -82,6 +82,7 @@ pub fn State.add_wait(edit self, edit tx: saved_state.Tx, wait: Wait) {
   id = tx.new_id()
   @check_takes_waits(wait.counter_id)
   @check_no_overlap(tx.user_id, id, wait)
+  @check_under_limit(tx)
   @waits.insert(id, wait)
   @reporters.insert(id, tx.user_id)
   @first_saved.insert(id, tx.now)
@@ -134,6 +135,7 @@ pub fn State.own_timer(self, user: User) -> Timer? { @timers.get(user.id) }
 // It starts on the minute, so it gives the same wait as reading the clock twice would.
 pub fn State.start_timer(edit self, tx: saved_state.Tx, counter_id: Str) {
   @check_takes_waits(counter_id)
+  @check_under_limit(tx)
   @timers.put(tx.user_id, Timer { counter_id, joined: tx.now.round_down(1m) })
 }
 

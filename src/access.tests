@@ -8,7 +8,7 @@ import ./manage { listed }
 import ./people { invited }
 import ./report { told }
 import ./timer { started }
-import ./waits { own_waits }
+import ./waits { in_january, own_waits }
 
 // This fails if a user can see or change what's another's, or use what's only for staff. It finds
 // each export by itself, so only what's meant for everyone is listed.
@@ -69,6 +69,27 @@ test "nobody else can tell that a member is in line" with scenarios {
     )
 
     for outsider in [bo, admin] { try_own_waits(outsider, post) }
+  })
+}
+
+test "nobody else can tell that a member is at the limit, or when a wait was saved" with scenarios {
+  set_time_limit(5m)
+  two_worlds.run(play, worlds => {
+    (post, admin) = (listed("Post office"), signed_in("admin"))
+    (ann, bo, cy) = (joined("ann"), joined("bo"), invited("cy").0)
+    for i in 0..19 { ann.send(Server.waits.add(in_january(post, i))) }
+    adding = Server.waits.add(in_january(post, 19))
+    _ = worlds.secretly_either(
+      owner: ann,
+      outsiders: [cy, admin, anonymous()],
+      () => {
+        scenarios.wait(5m)
+        ann.post_call(adding)
+      },
+      () => bo.post_call(adding),
+    )
+
+    for outsider in [cy, admin] { try_own_waits(outsider, post) }
   })
 }
 

@@ -1,6 +1,15 @@
 // The limit on how many waits a member may add in 24 hours.
 part of state
 
+// Coordinators and admins have no limit, so that they can type in a notebook of old waits.
+fn State.check_under_limit(self, tx: saved_state.Tx) {
+  claim fails == @is_at_limit(tx)
+
+  if tx.role < Role.coordinator.rank() and @count_recent(tx.user_id, tx.now) >= 20 {
+    fail calls.invalid("You've added 20 waits in 24 hours. Try again later.")
+  }
+}
+
 fn State.count_recent(self, member_id: Str, now: Moment) -> Int {
   claim result == @recent_ids(member_id, now).size
 

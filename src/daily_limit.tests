@@ -1,17 +1,154 @@
 import calls { Edit, Seen }
-import server/scenarios { Reply, TestClient, kill, start }
-import ./account { signed_in }
+import tasks
+import test_tabs { css }
+import server/scenarios { Reply, TestClient, anonymous, kill, start }
+import ./account { joined, signed_in }
 import ./main { play }
 import ./manage { listed }
 import ./people { invited }
 import ./report { Report }
 import ./waits { in_january, limit_message, own_waits }
-import ./timer
+import ./timer { started }
 
 // Any refusal but the limit's fails the test.
 fn is_accepted(reply: Reply) -> Bool {
   expect reply.status() < 300 or reply.contains(limit_message)
   reply.status() < 300
+}
+
+fn report_many(member: TestClient, counter_id: Str, count: Int) {
+  for i in 0..count { member.send(Server.waits.add(in_january(counter_id, i))) }
+}
+
+fn can_report(member: TestClient, counter_id: Str, number: Int) -> Bool {
+  is_accepted(member.post_call(Server.waits.add(in_january(counter_id, number))))
+}
+
+test "a wait counts for 24 hours from when it was saved, through a correction and a restart"
+    with scenarios {
+  play(() => {
+    (post, ann) = (listed("Post office"), joined("ann"))
+    first = in_january(post, 100)
+    scenarios.wait(1h)
+    ann.send(Server.waits.add(first))
+    saved_at = scenarios.now()
+    scenarios.wait(5h)
+    report_many(ann, post, 19)
+    scenarios.wait(1h)
+    gave_up = Report { ..first, outcome: :gave_up }
+    expect ann.send(Server.waits.correct(own_waits(ann)[0].id, Edit.of(first, gave_up))) == gave_up
+    kill()
+    start([])
+
+    scenarios.wait(24h - 1s - 1ms * (scenarios.now() - saved_at))
+    expect not can_report(ann, post, 20)
+    scenarios.wait(1s)
+    expect can_report(ann, post, 20)
+    expect not can_report(ann, post, 21)
+  })
+}
+
+test "a wait stops counting after exactly 24 hours, and not if the clock is set back" {
+  (saved, wait) = (
+    Moment.epoch() + 48h,
+    Wait { counter_id: "post", joined: Moment.epoch(), minutes: 1, outcome: :served },
+  )
+  var db = with_one_wait(wait, "UTC"), tx = saved_state.fake_tx("bo", saved)
+  for i in 0..20 {
+    db.add_wait(edit tx, Wait { ..wait, joined: wait.joined + 1m * i })
+  }
+
+  expect db.check_under_limit(saved_state.fake_tx("bo", saved + 24h)) succeeds
+  expect db.check_under_limit(
+    saved_state.fake_tx("bo", each(saved + 24h - 1ms, saved - 25h))
+  ) fails e and e.message == limit_message
+}
+
+test "at the limit a timer runs on, and can be finished once a wait is deleted"
+    with scenarios, test_tabs {
+  play(() => {
+    (post, ann) = (listed("Post office"), joined("ann"))
+    report_many(ann, post, 19)
+    scenarios.wait(1h)
+    _ = started(ann, post)
+    expect can_report(ann, post, 19)
+
+    scenarios.wait(7m)
+    tab = ann.open_tab("/waits")
+    tab.click("It's my turn")
+    expect tab.is_visible(limit_message) and tab.texts(css(".elapsed")) == ["7 min"]
+    tab.click("Delete Post office, Jan 1, 9:00 AM")
+    tab.click("Delete")
+    scenarios.wait(1m)
+    tab.click("It's my turn")
+    expect tab.is_visible("Counted as a wait of 8 min.") and own_waits(ann)[0].minutes == 8
+    expect not can_report(ann, post, 20)
+  })
+}
+
+test "at the limit a timer can be discarded" with scenarios {
+  play(() => {
+    (post, ann) = (listed("Post office"), joined("ann"))
+    seen = started(ann, post)
+    report_many(ann, post, 20)
+    ann.send(Server.timer.discard(seen))
+    expect ann.send(Server.timer.current()) is none
+  })
+}
+
+test "when several devices send a 20th wait at once, just one is saved" with scenarios {
+  play(() => {
+    (post, ann) = (listed("Post office"), joined("ann"))
+    report_many(ann, post, 19)
+    requests = [
+      ann.new_call(Server.waits.add(in_january(post, 19))),
+      signed_in("ann").new_call(Server.waits.add(in_january(post, 20))),
+      signed_in("ann").new_call(Server.timer.finish(started(ann, post), :served)),
+    ]
+    count = each(2, 3)
+    replies = simulate(only: [], () => tasks.map_index(count, i => requests[i].send()))
+    expect replies.count(is_accepted) == 1 and own_waits(ann).size == 20
+  })
+}
+
+test "a 20th wait that's sent again after a lost reply isn't refused" with scenarios {
+  play(() => {
+    (post, ann) = (listed("Post office"), joined("ann"))
+    report_many(ann, post, 19)
+    for _ in 0..2 {
+      expect can_report(ann.with_header("idempotency-key", "k1"), post, 19)
+    }
+
+    expect own_waits(ann).size == 20
+  })
+}
+
+// The release before the limit saved these files, as a scene began. Ann had just reported mornings
+// of 1 to 30 minutes, giving up on every fifth, and that release gave these shares.
+const old_files = embed "before_the_limit/"
+
+const old_shares = [
+  1000000, 966667, 933334, 900000, 866667, 866667, 832000, 797334, 762667, 728000, 728000, 691600,
+  655200, 618800, 582400, 582400, 543574, 504747, 465920, 427094, 427094, 384384, 341675, 298966,
+  256256, 256256, 205005, 153754, 102503, 51252, 51252,
+]
+
+test "waits from before the limit stay in their curves, and don't count toward it" with scenarios {
+  scenarios.run(main.main, autostart: false, () => {
+    for (name, bytes) in old_files { scenarios.write_file("data/{name}", bytes) }
+    scenarios.wait(1h)
+    start([])
+    picture = copy anonymous().send(Server.curves.overview())[0]
+    expect picture.morning.shares == old_shares and picture.morning.typical == 18
+
+    (post, ann) = (picture.counter.id, signed_in("ann"))
+    old_wait = copy own_waits(ann)[0]
+    served = Report { ..old_wait.report, outcome: :served }
+    _ = ann.send(Server.waits.correct(old_wait.id, Edit.of(old_wait.report, served)))
+    report_many(ann, post, 20)
+    ann.send(Server.waits.delete(old_wait.id, Seen.of(served)))
+    expect not can_report(ann, post, 20) and own_waits(ann).size == 49
+  })
 }
 
 // ## Against a plain list

@@ -21,8 +21,8 @@ import ./state { database }
 // proofs in anonymity.stet.
 claim never uses state.State.observations except [curves.overview, curves.one]
 
-// Another query could do the same by calling curves.one with a `now` of its own. This lets off every
-// export of curves.stet, so a test in disclosure.tests fails if that file gains one.
+// Another query could do the same by calling curves.one with a `now` of its own. This lets off
+// every export of curves.stet, so a test in disclosure.tests fails if that file gains one.
 claim never uses curves.one except [curves.add_routes]
 
 fn main() {

@@ -19,7 +19,10 @@ export query current(user: User, db: State) -> Running? {
 }
 
 export mutation start(user: User, edit db: State, edit tx: Tx, counter_id: Text) {
-  claim succeeds == ((old db).timer_of(user.id) is none and (old db).is_open(counter_id) and not (old db).is_at_limit(old tx))
+  claim succeeds
+    == ((old db).timer_of(user.id) is none
+      and (old db).is_open(counter_id)
+      and not (old db).is_at_limit(old tx))
   claim if succeeds {
     db.timer_of(tx.user_id) == state.Timer { counter_id, joined: tx.now.round_down(1m) }
   }

@@ -1,6 +1,5 @@
 import test_server { TestRequest, TestResponse, text_response }
 import test_tabs { css, open_tab }
-import ./app
 
 // There's one for each way that a share can be worded.
 const shares = [1_000_000, 999_000, 501_000, 500_000, 499_000, 1_000, 0]
