@@ -79,6 +79,7 @@ pub fn State.own_wait(self, tx: saved_state.Tx, id: Str) -> Wait {
 }
 
 pub fn State.add_wait(edit self, edit tx: saved_state.Tx, wait: Wait) {
+  spec counted = @recent_ids(tx.user_id, tx.now)
   id = tx.new_id()
   @check_takes_waits(wait.counter_id)
   @check_no_overlap(tx.user_id, id, wait)
@@ -86,6 +87,7 @@ pub fn State.add_wait(edit self, edit tx: saved_state.Tx, wait: Wait) {
   @waits.insert(id, wait)
   @reporters.insert(id, tx.user_id)
   @first_saved.insert(id, tx.now)
+  proof same_ids(@recent_ids(tx.user_id, tx.now), counted + [id])
 }
 
 pub fn State.correct_wait(edit self, tx: saved_state.Tx, id: Str, wait: Wait) {

@@ -2,7 +2,8 @@
 // There's one for each query that says `by anyone`, and nothing calls them.
 //
 // Each asks the same of two States, which may differ in everything else: who reported a wait and in
-// which order, its id, its date and clock times, the timers and other people's names.
+// which order, its id, its date and clock times, when it was saved, the timers and other people's
+// names.
 import time
 import server/backend { Now, User }
 import ../share/day_part { DayPart }

@@ -94,12 +94,33 @@ pub fn Report.to_correction_of(self, saved: Wait, clock: Zone, now: Moment) -> W
     wait = @wait_from(joined, clock, now) catch _ { wait }
   }
 
-  for left in @leavings(clock) {
+  prove every joined: Moment {
+    every left: Moment {
+      if @is_within_calendar()
+          and @fits(joined, left, clock, now)
+          and share_an_offset(clock, joined, saved.joined) {
+        wait.joined == joined
+      }
+    }
+  }
+
+  leavings = @leavings(clock)
+  for at, left in leavings {
+    invariant every passed in leavings[..at] {
+      not (share_an_offset(clock, passed, saved.left()) and @fits(wait.joined, passed, clock, now))
+    }
+
     if share_an_offset(clock, left, saved.left())
         and wait.joined <= left <= now
         and Minutes.of((left - wait.joined) / 1m) is some(minutes) {
       proof leavings_are_a_day_apart(self, left, clock)
       return Wait { ..wait, minutes }
+    }
+  }
+
+  prove every left: Moment {
+    if @is_within_calendar() and @fits(wait.joined, left, clock, now) {
+      not share_an_offset(clock, left, saved.left())
     }
   }
 

@@ -91,6 +91,7 @@ spec fn State.recent_ids(self, member_id: Str, now: Moment) -> [Text] {
   })
 }
 
+// This shows that two ways of listing some waits give the same count.
 proof fn same_ids(these: [Text], those: [Text]) {
   require these.all_distinct(id => id) and those.all_distinct(id => id)
   require every id in these { those.has(id) }
