@@ -1,7 +1,8 @@
 # Notes
 
 ## Open questions
-None.
+1. Should a counter get a verdict in a period in which it has no reports, if it has older ones? For now it gets none, like any counter with no reports. It could say "Too few waits to compare".
+2. Does a typical wait rest on everyone in its curve who was served, or only on those who were served by that minute? For now it's everyone, which is the count that's shown under it. So five served at 1, 2, 3, 4 and 5 minutes have no warning.
 
 ## Rules that must always hold
 | Who | May see | May do |
@@ -25,6 +26,9 @@ None.
 12. Nobody but a coordinator or an admin gains a wait while 20 of theirs were first saved in the last 24 hours, by any route, even from two devices at once.
 13. That limit never stops a member from correcting or deleting their own waits, and nobody else's reports use up their 20.
 14. Nobody is shown another member's count, or when their waits were saved.
+15. A stated typical wait always lies within its likely range. A curve that never falls to half has no high end.
+16. A verdict never contradicts the typical waits beside it, and swapping the two curves swaps it.
+17. Ranges, verdicts and a timer's line tell nobody more about other people's waits or timers than the curves do.
 
 ### What a visitor can learn
 Curves stay live, with their 30-day and 90-day views, and this is the accepted limit of rules 3 and 14. Signing in, in any role, shows no more about other people's waits.
@@ -38,7 +42,7 @@ Curves stay live, with their 30-day and 90-day views, and this is the accepted l
 - A member may rejoin a line in the minute that they left it. A wait of 0 minutes can touch either end of another, but can't be inside one or be reported twice.
 - A member's waits at different counters may overlap.
 - If one person is served in the minute that another gives up, both count as in line for that minute.
-- A curve shows from its first wait, with a warning while it has fewer than five.
+- A curve shows from its first wait. It says "Too few to rely on" while it has fewer than five waits, or has a typical wait and fewer than five who were served.
 - A curve ends at the longest wait that was reported, and says nothing about later minutes unless it has reached 0.
 - A percentage is never rounded to 0%, 50% or 100%. It reads "just over 50%", for example.
 - The first screen lists counters by name, with those that have no reports last. Its curves cover all time. A counter's own screen can narrow them to the last 30 or 90 days, including today.
@@ -53,6 +57,17 @@ Curves stay live, with their 30-day and 90-day views, and this is the accepted l
 - A disabled member's waits still count.
 - A member has one timer at most, and it counts only once it's finished. One that has run for 12 hours, whose counter has been retired, or that overlaps a wait that they've reported there, can only be discarded.
 - A timer ends when the server hears of it. If a member has no connection it runs on, and they can correct the wait afterward.
+
+### Ranges, verdicts and how much longer
+All three use exact shares, never rounded ones. The share before minute 0 is 1, and "in line" is as in the table of minutes.
+- A curve with five or more waits has a likely range, even if it has no typical wait. Each minute up to its longest wait has a margin, which is the square root of (the share before that minute ÷ the number in line in it).
+- The low end is the first minute whose share minus its margin is at or below half, or else the minute after the longest wait. The high end is the first whose share plus its margin is, and there may be none. A range reads "Likely 5 to 48 min", "Likely 20 min or more" or "Likely 10 min".
+- The large chart marks each range on a line of its own, and its axis reaches each low end. An open range ends in an arrow. With "First hour only", a range that goes past the hour runs off the edge.
+- A counter with reports has a verdict, which is "Too few waits to compare" if either curve has fewer than five waits.
+- "Mornings are quicker" needs the log-rank test to favor mornings with a chi-square over 3.84, using the usual variance for ties and no continuity correction. Mornings must also have a typical wait, at which minute the afternoon curve hasn't ended and is above half. In the minute of its longest wait, a curve hasn't yet ended. "Afternoons are quicker" is the reverse, and anything else is "No clear difference".
+- Ranges and verdicts show on the first screen and on a counter's own, where they follow the period.
+- A running timer has a line on every screen. It uses its counter's all-time curve, for the part of the day in which the member joined.
+- When the timer shows E minutes, and fewer than five were in line in minute E, the line is "Too few have waited this long to say". Otherwise T is the first minute from E on whose share is at most half of the share before E. The line gives T − E, as "Typically 14 min more" or "Any minute now". With no such minute it's "Too many gave up to say".
 
 ### The daily limit
 - Reported and timed waits count together, at all counters, whatever dates they give. Each counts for exactly 24 hours from when it was first saved, through corrections and restarts. A deleted wait no longer counts.
