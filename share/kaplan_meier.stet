@@ -3,17 +3,21 @@
 // In each minute, some fraction of those in line aren't served, and the share is the product of
 // those fractions so far. Someone who gave up is in line until they left, and is never served.
 import big { Integer }
+import ./likely
 import ./tally { Observation, Tally }
 
 pub const everyone = 1_000_000
 pub const half = 500_000
+
+// Fewer waits than this are too few to rely on.
+pub const enough_waits = 5
 
 // A share in millionths. It's rounded up, so it's at or below `half` just when the exact share is.
 // But it's never rounded up to `half` or `everyone`, since the page shows those as exact.
 pub type Share = Int where 0 <= it <= everyone
 
 // Both lists have an item for each minute, from 0 to the longest wait.
-pub data Curve { tallies: List<Tally>, shares: List<Share>, typical: Int? }
+pub data Curve { tallies: List<Tally>, shares: List<Share>, typical: Int?, range: likely.Range? }
 
 pub fn Curve.count(self) -> Int { @tallies.first()?.in_line else 0 }
 
@@ -53,10 +57,20 @@ pub fn estimate(waits: [Observation]) -> Curve {
     waits.any(wait => wait.minutes == typical and wait.outcome is :served)
   }
 
+  // A typical wait lies within its range, and without one the range has no high end.
+  claim (result.range is not none) == (waits.size >= 5)
+  claim if result.range is some(range) {
+    match result.typical {
+      some(typical) => range.low <= typical <= (range.high else typical)
+      none => range.high is none
+    }
+  }
+
   tallies = tally.by_minute(waits)
   shares = still_waiting(tallies)
   typical = shares.find_where(share => share <= half)
-  Curve { tallies, shares, typical }
+  range = likely.range(tallies)
+  Curve { tallies, shares, typical, range }
 }
 
 // The product is an exact fraction. Floats can land just above a share that's exactly half, which
@@ -116,6 +130,7 @@ pub spec fn Curve.is_estimate_of(self, waits: [Observation]) -> Bool {
     and @shares.size == @tallies.size
     and (every minute, share in @shares { is_estimate(share, @tallies, minute + 1) })
     and @typical == @shares.find_where(share => share <= half)
+    and likely.is_range_of(@range, @tallies)
 }
 
 spec fn is_tally(counts: Tally, waits: [Observation], minute: Int) -> Bool {
@@ -137,12 +152,12 @@ spec fn is_rounded(share: Int, top: Int, bottom: Int) -> Bool {
   }
 }
 
-spec fn unserved_product(tallies: [Tally], minutes: Int) -> Int {
+pub spec fn unserved_product(tallies: [Tally], minutes: Int) -> Int {
   last = tallies.get(minutes - 1) else return 1
   unserved_product(tallies, minutes - 1) * (last.in_line - last.served)
 }
 
-spec fn in_line_product(tallies: [Tally], minutes: Int) -> Int {
+pub spec fn in_line_product(tallies: [Tally], minutes: Int) -> Int {
   last = tallies.get(minutes - 1) else return 1
   in_line_product(tallies, minutes - 1) * last.in_line
 }

@@ -47,15 +47,23 @@ def millionths(share):
     return math.floor(share * 1_000_000) if up in (500_000, 1_000_000) else up
 
 
+def first_minute(found, otherwise=None):
+    return next((minute for minute, is_found in enumerate(found) if is_found), otherwise)
+
+
 def expected_curve(waits):
-    share, shares = Fraction(1), []
+    share, shares, squared_margins = Fraction(1), [], []
     for minute in range(max(minutes for minutes, _ in waits) + 1):
         in_line = sum(minutes >= minute for minutes, _ in waits)
+        squared_margins.append(share / in_line)
         share *= 1 - Fraction(waits.count((minute, "served")), in_line)
         shares.append(share)
 
-    typical = next(minute for minute, share in enumerate(shares) if share <= Fraction(1, 2))
-    return [millionths(share) for share in shares], typical
+    gaps = [(share - Fraction(1, 2), squared) for share, squared in zip(shares, squared_margins)]
+    low = first_minute((gap <= 0 or gap**2 <= squared for gap, squared in gaps), len(shares))
+    high = first_minute(gap <= 0 and gap**2 >= squared for gap, squared in gaps)
+    typical = first_minute(gap <= 0 for gap, _ in gaps)
+    return [millionths(share) for share in shares], typical, dict(low=low, high=high)
 
 
 def report_all(waits):
@@ -79,7 +87,8 @@ def check_curves(waits):
     print(f"The curves of {len(waits)} waits took {1000 * (time.monotonic() - began):.0f} ms.")
     for part, hours in [("morning", range(12)), ("afternoon", range(12, 24))]:
         own = [(minutes, outcome) for joined, minutes, outcome in waits if joined.hour in hours]
-        assert (picture[part]["shares"], picture[part]["typical"]) == expected_curve(own), part
+        curve = picture[part]
+        assert (curve["shares"], curve["typical"], curve["range"]) == expected_curve(own), part
 
 
 settings = dict(os.environ, ADMIN_EMAIL=EMAIL, ADMIN_PASSWORD=PASSWORD)

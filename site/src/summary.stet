@@ -1,7 +1,7 @@
 // The headline of one curve: its typical wait, and what that rests on.
 import icons { Icon }
 import ../../share/day_part { DayPart }
-import ../../share/kaplan_meier { Curve }
+import ../../share/kaplan_meier { Curve, enough_waits }
 import ./wording
 
 pub view Summary(curve: Curve, part: DayPart) {
@@ -15,7 +15,7 @@ pub view Summary(curve: Curve, part: DayPart) {
       if curve.typical is none {
         <small class="muted">"Curve stays above half"</small>
       }
-      if curve.count() < wording.enough_waits {
+      if curve.count() < enough_waits {
         <small class="warning">"Too few to rely on"</small>
       }
     }

@@ -2,9 +2,6 @@
 import ../../share/kaplan_meier { Curve, Share, everyone, half }
 import ../../share/tally { Outcome }
 
-// A curve with fewer waits than this comes with a warning.
-pub const enough_waits = 5
-
 pub table outcome(ending: Outcome) -> Str {
   :served  => "Served"
   :gave_up => "Gave up"
