@@ -96,7 +96,7 @@ test "a visitor sees both curves, and a typical wait only for the one that falls
     expect tab.texts(css(".summary .part")) == ["Mornings", "Afternoons"]
     expect tab.texts(css(".headline")) == ["12 min", "No typical wait"]
     expect tab.texts(css(".basis")) == ["4 served, 2 gave up", "1 served, 2 gave up"]
-    expect tab.count(css(".morning .warning")) == 0 and tab.count(css(".afternoon .warning")) == 1
+    expect tab.count(css(".morning .warning")) == 1 and tab.count(css(".afternoon .warning")) == 1
 
     expect tab.texts(css(".tick")) == ["0", "5", "10", "15", "20 min"]
     expect tab.attribute(css(".morning .line"), "d")

@@ -1,7 +1,7 @@
-// The headline of one curve: its typical wait, and what that rests on.
+// The headline of one curve: its typical wait, how sure that is, and what it rests on.
 import icons { Icon }
 import ../../share/day_part { DayPart }
-import ../../share/kaplan_meier { Curve, enough_waits }
+import ../../share/kaplan_meier { Curve }
 import ./wording
 
 pub view Summary(curve: Curve, part: DayPart) {
@@ -10,12 +10,13 @@ pub view Summary(curve: Curve, part: DayPart) {
       <Icon name={if part is :morning { icons.sunrise } else { icons.sun }}/>{part.label}
     </p>
     <p class="headline" class.unknown={curve.typical is none}>{wording.typical_wait(curve)}</p>
+    if curve.range is some(range) { <p class="likely">{wording.likely_range(range)}</p> }
     if curve.count() > 0 {
       <small class="basis muted">{wording.endings(curve)}</small>
       if curve.typical is none {
         <small class="muted">"Curve stays above half"</small>
       }
-      if curve.count() < enough_waits {
+      if wording.has_too_few(curve) {
         <small class="warning">"Too few to rely on"</small>
       }
     }

@@ -1,5 +1,6 @@
 // How figures are put into words.
-import ../../share/kaplan_meier { Curve, Share, everyone, half }
+import ../../share/kaplan_meier { Curve, Share, enough_waits, everyone, half }
+import ../../share/likely { Range }
 import ../../share/tally { Outcome }
 
 pub table outcome(ending: Outcome) -> Str {
@@ -26,10 +27,21 @@ pub fn typical_wait(curve: Curve) -> Text {
   if curve.count() == 0 { "No reports" } else { "No typical wait" }
 }
 
+pub fn likely_range(range: Range) -> Text {
+  high = range.high else return "Likely {range.low} min or more"
+  if high == range.low { "Likely {high} min" } else { "Likely {range.low} to {high} min" }
+}
+
+// Those who gave up show that a wait is long, but only those who were served show how long.
+pub fn has_too_few(curve: Curve) -> Bool {
+  curve.count() < enough_waits or (curve.typical is not none and served_in(curve) < enough_waits)
+}
+
+fn served_in(curve: Curve) -> Int { curve.tallies.sum(minute => minute.served) }
+
 pub fn endings(curve: Curve) -> Text {
-  served = curve.tallies.sum(minute => minute.served)
   gave_up = curve.tallies.sum(minute => minute.gave_up)
-  "{served.with_commas()} served, {gave_up.with_commas()} gave up"
+  "{served_in(curve).with_commas()} served, {gave_up.with_commas()} gave up"
 }
 
 // What a screen reader says in place of a chart.

@@ -1,0 +1,100 @@
+// Scenes for what's said about a counter's curves, on the first screen and on its own.
+import calls { Seen }
+import test_tabs { BrowserTab, css, open_tab }
+import server/scenarios { becomes_true }
+import ../share/day_part { DayPart }
+import ../share/kaplan_meier { each_of, many }
+import ../share/tally { Minutes, Outcome }
+import ./account { signed_in }
+import ./main { play }
+import ./manage { listed }
+import ./report { told }
+import ./waits { own_waits }
+
+with scenarios
+
+// Has the admin report waits, one a day from the first of the month. They begin at midnight or at
+// noon, so even the longest never overlap.
+pub fn report_waits(
+  counter_id: Str,
+  part: DayPart,
+  served: [Minutes],
+  gave_up: [Minutes] = [],
+  month: Str = "2027-02",
+) {
+  (admin, hour) = (signed_in("admin"), if part is :morning { 0 } else { 12 })
+  for i, minutes in served + gave_up {
+    joined = "{hour.zero_pad(2)}:00"
+    left = "{(hour + minutes / 60).zero_pad(2)}:{(minutes % 60).zero_pad(2)}"
+    outcome: Outcome = if i < served.size { :served } else { :gave_up }
+    date = "{month}-{(i + 1).zero_pad(2)}"
+    admin.send(Server.waits.add(told(counter_id, joined, left, outcome: outcome, date: date)))
+  }
+}
+
+pub fn mixed_counter() -> Text {
+  post = listed("Post office")
+  report_waits(post, :morning, [2, 5, 8, 16, 21, 33, 48], gave_up: [4, 12, 25])
+  report_waits(post, :afternoon, [20, 44], gave_up: [10, 35, 40, 50])
+  post
+}
+
+fn open_each_screen(counter_id: Str) -> BrowserTab {
+  open_tab(if each(true, false) { "/" } else { "/counters/{counter_id}" })
+}
+
+// Returns a curve's headline, its range and its warning, if it has them.
+fn summary(tab: BrowserTab, part: DayPart) -> List<Text> {
+  tab.texts(css(".summary.{part.name} :is(.headline, .likely, .warning)"))
+}
+
+test "a typical wait has a range, and a warning if fewer than five were served" with test_tabs {
+  play(() => {
+    tab = open_each_screen(mixed_counter())
+    expect summary(tab, :morning) == ["21 min", "Likely 5 to 48 min"]
+    expect summary(tab, :afternoon) == ["44 min", "Likely 20 min or more", "Too few to rely on"]
+  })
+}
+
+test "what's said follows the period" with test_tabs {
+  play(() => {
+    post = listed("Post office")
+    report_waits(post, :morning, each_of(1, 16))
+    report_waits(post, :afternoon, each_of(21, 36), month: "2027-01")
+    tab = open_tab("/counters/{post}")
+    for period in ["All time", "90 days"] {
+      tab.click(period)
+      expect summary(tab, :morning) == ["8 min", "Likely 4 to 12 min"]
+      expect summary(tab, :afternoon) == ["28 min", "Likely 24 to 32 min"]
+    }
+
+    tab.click("30 days")
+    expect summary(tab, :morning) == ["8 min", "Likely 4 to 12 min"]
+    expect summary(tab, :afternoon) == ["No reports"]
+  })
+}
+
+test "a curve that stays above half has a range, and needs nobody to be served" with test_tabs {
+  play(() => {
+    post = listed("Post office")
+    report_waits(post, :morning, many(5, 10))
+    report_waits(post, :afternoon, [], gave_up: many(9, 30))
+    tab = open_each_screen(post)
+    expect summary(tab, :morning) == ["10 min", "Likely 10 min"]
+    expect summary(tab, :afternoon) == ["No typical wait", "Likely 31 min or more"]
+  })
+}
+
+test "an open screen loses a range when its curve drops to four waits" with test_tabs {
+  play(() => {
+    (post, admin) = (listed("Post office"), signed_in("admin"))
+    for part in DayPart.all { report_waits(post, part, many(5, 10)) }
+    tab = open_each_screen(post)
+    expect summary(tab, :morning) == ["10 min", "Likely 10 min"]
+
+    wait = own_waits(admin).first_where(own => own.report.joined.hour < 12) else panic("not saved")
+    admin.send(Server.waits.delete(wait.id, Seen.of(wait.report)))
+    expect becomes_true(5s, () => summary(tab, :morning) == ["10 min", "Too few to rely on"])
+    expect summary(tab, :afternoon) == ["10 min", "Likely 10 min"]
+  })
+}
