@@ -4,10 +4,11 @@ import server/backend { Now }
 import ../share/day_part { DayPart }
 import ../share/kaplan_meier { Curve, estimate }
 import ../share/period { Period }
+import ../share/verdict { Verdict, compare }
 import ./counters { Counter }
 import ./state { State }
 
-pub data Picture { counter: Counter, morning: Curve, afternoon: Curve }
+pub data Picture { counter: Counter, morning: Curve, afternoon: Curve, verdict: Verdict? }
 
 export query overview(db: State) -> List<Picture> by anyone {
   claim succeeds and result.map(shown => shown.counter) == counters.list(db)
@@ -34,11 +35,10 @@ fn picture(db: State, counter: Counter, first_day: time.Date?) -> Picture {
     result.counter == counter and result.is_true_to(db, first_day)
   }
 
-  Picture {
-    morning: curve(db, counter.id, :morning, first_day),
-    afternoon: curve(db, counter.id, :afternoon, first_day),
-    counter,
-  }
+  morning = curve(db, counter.id, :morning, first_day)
+  afternoon = curve(db, counter.id, :afternoon, first_day)
+  verdict = compare(morning, afternoon)
+  Picture { counter, morning, afternoon, verdict }
 }
 
 fn curve(db: State, counter_id: Str, part: DayPart, first_day: time.Date?) -> Curve {
@@ -60,6 +60,7 @@ fn start_of(period: Period, counter: state.Counter, now: Moment) -> time.Date? {
 pub spec fn Picture.is_true_to(self, db: State, first_day: time.Date?) -> Bool {
   @morning.is_estimate_of(db.counted(@counter.id, :morning, first_day))
     and @afternoon.is_estimate_of(db.counted(@counter.id, :afternoon, first_day))
+    and @verdict == compare(@morning, @afternoon)
 }
 
 pub spec fn first_day_of(period: Period, counter: state.Counter, now: Moment) -> time.Date? {

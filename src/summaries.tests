@@ -1,5 +1,5 @@
 // Scenes for what's said about a counter's curves, on the first screen and on its own.
-import calls { Seen }
+import calls { Edit, Seen }
 import test_tabs { BrowserTab, css, open_tab }
 import server/scenarios { becomes_true }
 import ../share/day_part { DayPart }
@@ -9,7 +9,7 @@ import ./account { signed_in }
 import ./main { play }
 import ./manage { listed }
 import ./report { told }
-import ./waits { own_waits }
+import ./waits { OwnWait, own_waits }
 
 with scenarios
 
@@ -39,6 +39,12 @@ pub fn mixed_counter() -> Text {
   post
 }
 
+fn morning_wait_of(minutes: Int) -> OwnWait {
+  all = own_waits(signed_in("admin"))
+  all.first_where(own => own.minutes == minutes and own.report.joined.hour < 12)
+    else panic("no such wait")
+}
+
 fn open_each_screen(counter_id: Str) -> BrowserTab {
   open_tab(if each(true, false) { "/" } else { "/counters/{counter_id}" })
 }
@@ -48,11 +54,14 @@ fn summary(tab: BrowserTab, part: DayPart) -> List<Text> {
   tab.texts(css(".summary.{part.name} :is(.headline, .likely, .warning)"))
 }
 
+fn verdicts(tab: BrowserTab) -> List<Text> { tab.texts(css(".comparison")) }
+
 test "a typical wait has a range, and a warning if fewer than five were served" with test_tabs {
   play(() => {
     tab = open_each_screen(mixed_counter())
     expect summary(tab, :morning) == ["21 min", "Likely 5 to 48 min"]
     expect summary(tab, :afternoon) == ["44 min", "Likely 20 min or more", "Too few to rely on"]
+    expect verdicts(tab) == ["No clear difference"]
   })
 }
 
@@ -66,11 +75,13 @@ test "what's said follows the period" with test_tabs {
       tab.click(period)
       expect summary(tab, :morning) == ["8 min", "Likely 4 to 12 min"]
       expect summary(tab, :afternoon) == ["28 min", "Likely 24 to 32 min"]
+      expect verdicts(tab) == ["Mornings are quicker"]
     }
 
     tab.click("30 days")
     expect summary(tab, :morning) == ["8 min", "Likely 4 to 12 min"]
     expect summary(tab, :afternoon) == ["No reports"]
+    expect verdicts(tab) == ["Too few waits to compare"]
   })
 }
 
@@ -82,19 +93,68 @@ test "a curve that stays above half has a range, and needs nobody to be served" 
     tab = open_each_screen(post)
     expect summary(tab, :morning) == ["10 min", "Likely 10 min"]
     expect summary(tab, :afternoon) == ["No typical wait", "Likely 31 min or more"]
+    expect verdicts(tab) == ["Mornings are quicker"]
   })
 }
 
-test "an open screen loses a range when its curve drops to four waits" with test_tabs {
+test "an open screen loses a range and a verdict when a curve drops to four waits" with test_tabs {
   play(() => {
     (post, admin) = (listed("Post office"), signed_in("admin"))
     for part in DayPart.all { report_waits(post, part, many(5, 10)) }
     tab = open_each_screen(post)
     expect summary(tab, :morning) == ["10 min", "Likely 10 min"]
+    expect verdicts(tab) == ["No clear difference"]
 
-    wait = own_waits(admin).first_where(own => own.report.joined.hour < 12) else panic("not saved")
+    wait = morning_wait_of(10)
     admin.send(Server.waits.delete(wait.id, Seen.of(wait.report)))
     expect becomes_true(5s, () => summary(tab, :morning) == ["10 min", "Too few to rely on"])
     expect summary(tab, :afternoon) == ["10 min", "Likely 10 min"]
+    expect verdicts(tab) == ["Too few waits to compare"]
+  })
+}
+
+test "a correction changes the verdict on a visitor's open screen" with test_tabs {
+  play(() => {
+    post = listed("Post office")
+    report_waits(post, :morning, each_of(4, 19))
+    report_waits(post, :afternoon, each_of(1, 16))
+    tab = open_each_screen(post)
+    expect tab.texts(css(".headline")) == ["11 min", "8 min"]
+    expect verdicts(tab) == ["No clear difference"]
+
+    (wait, longer) = (morning_wait_of(4), told(post, "00:00", "00:20", date: "2027-02-01"))
+    _ = signed_in("admin").send(Server.waits.correct(wait.id, Edit.of(wait.report, longer)))
+    expect becomes_true(5s, () => verdicts(tab) == ["Afternoons are quicker"])
+  })
+}
+
+test "mornings aren't called quicker unless their typical wait bears it out" with test_tabs {
+  play(() => {
+    (mornings, served, gave_up, headlines) = each(
+      (many(9, 1) + many(11, 20), many(11, 15) + many(9, 90), many(0, 0), "20 min, 15 min"),
+      (many(4, 1) + many(6, 40), many(0, 0), many(9, 30), "40 min, No typical wait"),
+    )
+    post = listed("Post office")
+    report_waits(post, :morning, mornings)
+    report_waits(post, :afternoon, served, gave_up: gave_up)
+    tab = open_each_screen(post)
+    expect tab.texts(css(".headline")).join(", ") == headlines
+      and verdicts(tab) == ["No clear difference"]
+  })
+}
+
+test "with no reports in the period, there's no verdict" with test_tabs {
+  play(() => {
+    post = listed("Post office")
+    (home, own) = (open_tab("/"), open_tab("/counters/{post}"))
+    expect verdicts(home).is_empty() and verdicts(own).is_empty()
+
+    report_waits(post, :morning, [10], month: "2027-01")
+    for tab in [copy home, copy own] {
+      expect becomes_true(5s, () => verdicts(tab) == ["Too few waits to compare"])
+    }
+
+    own.click("30 days")
+    expect verdicts(own).is_empty()
   })
 }

@@ -29,13 +29,14 @@ def new_client():
 
 
 def year_of_waits():
-    """Each half day has one long wait, and up to three short ones if there's time."""
+    """Each half day has one long wait, and up to three short ones if there's time. Those are
+    shorter in the mornings."""
     rng = random.Random(1)
     midnight = datetime.now(timezone.utc).replace(hour=0, minute=0, second=0, microsecond=0)
     for slot in range(720):
         end = midnight - timedelta(hours=12 * slot)
         joined = end - timedelta(hours=12)
-        for minutes in [slot] + [rng.randint(1, 60) for _ in range(3)]:
+        for minutes in [slot] + [rng.randint(1, 45 if joined.hour < 12 else 60) for _ in range(3)]:
             left = joined + timedelta(minutes=minutes)
             if left < end:
                 yield joined, minutes, rng.choice(["served", "served", "gave_up"])
@@ -66,6 +67,19 @@ def expected_curve(waits):
     return [millionths(share) for share in shares], typical, dict(low=low, high=high)
 
 
+def is_quicker(one, other):
+    lead = variance = Fraction(0)
+    for minute in range(720):
+        ours, theirs = (sum(minutes >= minute for minutes, _ in waits) for waits in (one, other))
+        served, in_line = (one + other).count((minute, "served")), ours + theirs
+        if in_line > 1:
+            lead += one.count((minute, "served")) - Fraction(served * ours, in_line)
+            variance += Fraction(served * ours * theirs * (in_line - served), in_line**2 * (in_line - 1))
+
+    is_favored = lead > 0 and lead**2 > Fraction("3.84") * variance
+    return is_favored and expected_curve(one)[1] < expected_curve(other)[1]
+
+
 def report_all(waits):
     admin = new_client()
     admin("account/sign_in", email=EMAIL, password=PASSWORD)
@@ -85,10 +99,13 @@ def check_curves(waits):
     began = time.monotonic()
     [picture] = new_client()("curves/overview")
     print(f"The curves of {len(waits)} waits took {1000 * (time.monotonic() - began):.0f} ms.")
+    parts = {}
     for part, hours in [("morning", range(12)), ("afternoon", range(12, 24))]:
         own = [(minutes, outcome) for joined, minutes, outcome in waits if joined.hour in hours]
-        curve = picture[part]
+        curve, parts[part] = picture[part], own
         assert (curve["shares"], curve["typical"], curve["range"]) == expected_curve(own), part
+
+    assert is_quicker(parts["morning"], parts["afternoon"]) and picture["verdict"] == "mornings"
 
 
 settings = dict(os.environ, ADMIN_EMAIL=EMAIL, ADMIN_PASSWORD=PASSWORD)

@@ -7,7 +7,7 @@ import ../../src/curves
 import ./explorer { Explorer }
 import ./layout { Layout }
 import ./minute_table { MinuteTables }
-import ./summary { Summary }
+import ./summary { Summary, VerdictLine }
 import ./timer_bar { StartButton }
 import ./wording
 
@@ -31,6 +31,7 @@ view CounterScreen(id: Text, edit period: Period = :all_time) at "/counters/{id}
         <Summary curve={@picture.morning} part={:morning}/>
         <Summary curve={@picture.afternoon} part={:afternoon}/>
       </div>
+      <VerdictLine verdict={@picture.verdict}/>
       <small class="muted">
         "If you stay for the typical wait, you have at least an even chance of being served. "
         "A morning wait is one that began before noon."

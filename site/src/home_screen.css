@@ -17,6 +17,7 @@ article {
   gap: 0.9rem;
 }
 article > * { min-width: 0; margin-block: 0 }
+.summaries { --gap: 0.6rem; justify-content: space-between }
 article:hover { border-color: var(--ring) }
 
 /* The link covers its whole card. */

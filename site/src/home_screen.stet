@@ -7,7 +7,7 @@ import ../../src/curves { Picture }
 import ./chart { Chart, CurveLine }
 import ./layout { Layout }
 import ./plot { Axis, longest_wait }
-import ./summary { Summary }
+import ./summary { Summary, VerdictLine }
 import ./wording
 
 view Home(edit search: Text = "") at "/" in Layout {
@@ -81,9 +81,12 @@ view CounterCard(picture: Picture) {
       <h2><a href="/counters/{picture.counter.id}">{@details.name}</a></h2>
       <p>{@details.address}</p>
     </hgroup>
-    <div class="pair">
-      <Summary curve={picture.morning} part={:morning}/>
-      <Summary curve={picture.afternoon} part={:afternoon}/>
+    <div class="stack summaries">
+      <div class="pair">
+        <Summary curve={picture.morning} part={:morning}/>
+        <Summary curve={picture.afternoon} part={:afternoon}/>
+      </div>
+      <VerdictLine verdict={picture.verdict}/>
     </div>
     if has_no_reports(picture) {
       <p class="empty">"Been here? Yours would be the first report."</p>

@@ -16,3 +16,13 @@
   font: 0.8rem var(--font-sans);
 }
 .unknown { color: var(--muted-foreground); font-size: 1.2rem }
+
+.comparison {
+  margin: 0;
+  padding: 0.35rem 0.6rem;
+  border: 1px solid var(--border);
+  border-radius: var(--radius);
+  color: var(--muted-foreground);
+  text-align: center;
+}
+.comparison:is(.mornings, .afternoons) { background: var(--selected); color: var(--foreground); font-weight: 600 }

@@ -1,8 +1,15 @@
-// The headline of one curve: its typical wait, how sure that is, and what it rests on.
+// What a counter's curves come to: each one's typical wait, how sure that is, and which is quicker.
 import icons { Icon }
 import ../../share/day_part { DayPart }
 import ../../share/kaplan_meier { Curve }
+import ../../share/verdict { Verdict }
 import ./wording
+
+pub view VerdictLine(verdict: Verdict?) {
+  if verdict is some(found) {
+    <p class="comparison {found.name}">{found.label}</p>
+  }
+}
 
 pub view Summary(curve: Curve, part: DayPart) {
   <div class="summary {part.name}">
