@@ -1,6 +1,7 @@
 // Timing a wait as it happens. A running timer isn't part of any curve until it's finished.
 import calls { Seen }
 import server/backend { Tx, User }
+import ../share/day_part { DayPart }
 import ../share/tally { Minutes, Outcome }
 import ./state { State }
 import ./wait { Wait }
@@ -16,6 +17,20 @@ export query current(user: User, db: State) -> Running? {
   state.Timer { counter_id, joined } = try db.own_timer(user)
   counter = db.counter(counter_id)
   Running { counter_id, counter_name: counter.name, zone: counter.zone, joined }
+}
+
+// Which of its counter's curves the member's timer will count toward. This isn't a field of
+// Running, since a page from an earlier release couldn't then finish its timer.
+export query day_part(user: User, db: State) -> DayPart? {
+  claim if succeeds { (result is none) == (db.timer_of(user.id) is none) }
+  claim if succeeds
+      and db.timer_of(user.id) is some(timer)
+      and db.counters.row(timer.counter_id) is some(counter) {
+    (result == :morning) == (counter.clock().to_local(timer.joined).time.hour < 12)
+  }
+
+  state.Timer { counter_id, joined } = try db.own_timer(user)
+  DayPart.at(db.counter(counter_id).clock().to_local(joined).time)
 }
 
 export mutation start(user: User, edit db: State, edit tx: Tx, counter_id: Text) {

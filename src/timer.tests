@@ -1,11 +1,15 @@
 import tasks
-import test_tabs { css, open_tab }
-import server/scenarios { TestClient, anonymous, kill, wait }
+import test_tabs { BrowserTab, css, open_tab }
+import time
+import server/scenarios { TestClient, anonymous, becomes_true, kill, wait }
+import ../share/kaplan_meier { many }
 import ./account { joined }
 import ./main { play }
 import ./manage { listed, retire }
 import ./report { told }
+import ./summaries { report_waits }
 import ./waits { own_waits }
+import ./curves
 
 with scenarios
 
@@ -105,5 +109,85 @@ test "a timer that was forgotten, or whose counter is retired, can only be disca
     expect ann.send(Server.timer.finish(seen, :served)) fails e and e.message.contains("12 hours")
     ann.send(Server.timer.discard(seen))
     expect started(ann, post) fails e and e.message.contains("retired")
+  })
+}
+
+// ## How much longer
+
+// Its mornings are too old for the 30-day view, and everyone gave up in its afternoons.
+fn new_york_counter() -> Text {
+  post = listed("Post office", zone: "America/New_York")
+  report_waits(post, :morning, many(3, 5) + many(3, 20) + many(3, 40), month: "2027-01")
+  report_waits(post, :afternoon, [], gave_up: many(9, 30))
+  post
+}
+
+// A scene starts just after 04:00 in New York. This waits until 10 seconds into a later minute.
+fn wait_until(time_of_day: Str) {
+  wait((time.parse("2027-03-01T{time_of_day}:10-05:00") else panic("not a time")) - Clock.now())
+}
+
+fn timer_shows(tab: BrowserTab) -> List<Text> { tab.texts(css(".elapsed, .remaining")) }
+
+test "a timer says how much longer, by the all-time curve for when the member joined"
+    with test_tabs {
+  play(() => {
+    (post, ann) = (new_york_counter(), joined("ann"))
+    wait_until("11:55")
+    tab = ann.open_tab("/counters/{post}")
+    tab.click("30 days")
+    tab.click("I'm in line now")
+    for (at, elapsed, line) in [
+      ("11:55", "0 min", "Typically 20 min more"),
+      ("12:00", "5 min", "Typically 15 min more"),
+      ("12:01", "6 min", "Typically 14 min more"),
+      ("12:05", "10 min", "Typically 10 min more"),
+      ("12:15", "20 min", "Any minute now"),
+      ("12:16", "21 min", "Too few have waited this long to say"),
+    ] {
+      if at != "11:55" { wait_until(at) }
+      expect timer_shows(tab) == [elapsed, line]
+    }
+
+    report_waits(post, :morning, [40, 40])
+    expect becomes_true(5s, () => timer_shows(tab) == ["21 min", "Typically 19 min more"])
+    for screen in ["Counters", "My waits", "How it works"] {
+      tab.click(screen)
+      expect timer_shows(tab) == ["21 min", "Typically 19 min more"]
+    }
+  })
+}
+
+test "a timer says when too many gave up, and changes nothing for a visitor" with test_tabs {
+  play(() => {
+    (post, bo) = (new_york_counter(), joined("bo"))
+    wait_until("12:00")
+    visitor = open_tab("/counters/{post}", browser: "visitor")
+    (screen, figures) = (visitor.screen(), anonymous().send(Server.curves.overview()))
+    (_, tab) = (started(bo, post), bo.open_tab("/"))
+    expect timer_shows(tab) == ["0 min", "Too many gave up to say"]
+    wait_until("12:30")
+    expect timer_shows(tab) == ["30 min", "Too many gave up to say"]
+    wait_until("12:31")
+    expect timer_shows(tab) == ["31 min", "Too few have waited this long to say"]
+
+    expect visitor.screen() == screen and anonymous().send(Server.curves.overview()) == figures
+    visitor.reload()
+    expect visitor.screen() == screen
+  })
+}
+
+// At the start of a scene it's morning in UTC, and evening in Tokyo.
+test "the line follows a timer that another device replaces in the same minute" with test_tabs {
+  play(() => {
+    (post, bank, ann) = (listed("Post office"), listed("Bank", zone: "Asia/Tokyo"), joined("ann"))
+    report_waits(post, :morning, many(5, 10))
+    report_waits(bank, :afternoon, many(5, 25))
+    (first, tab) = (started(ann, post), ann.open_tab("/waits"))
+    expect timer_shows(tab) == ["0 min", "Typically 10 min more"]
+
+    ann.send(Server.timer.discard(first))
+    expect started(ann, bank).value.joined == first.value.joined
+    expect becomes_true(5s, () => timer_shows(tab) == ["0 min", "Typically 25 min more"])
   })
 }

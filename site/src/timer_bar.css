@@ -11,7 +11,9 @@ aside {
 }
 
 .elapsed { font: 600 1.75rem/1 var(--font-heading) }
-p { flex: 1 1 10rem; max-width: none; margin: 0 }
+.details { flex: 1 1 10rem }
+p { max-width: none; margin: 0 }
+.remaining { font-weight: 600 }
 
 /* Both endings look alike, so that neither seems to be the right answer. */
 .ending { background: var(--primary); color: var(--primary-foreground) }

@@ -4,7 +4,9 @@ import icons { Icon }
 import locale
 import widgets/dialog
 import widgets/toasts
+import ../../share/remaining
 import ../../share/tally { Outcome }
+import ../../src/curves
 import ../../src/timer { Running }
 import ./wording
 
@@ -40,10 +42,13 @@ view RunningTimer(running: Running) {
 
   <aside aria-label="Your timer">
     <strong class="elapsed" role="timer">"{@minutes} min"</strong>
-    <p>
-      "In line at " <a href="/counters/{running.counter_id}">{running.counter_name}</a>
-      " since {locale.moment_time(running.joined, zone: running.zone)}"
-    </p>
+    <div class="details">
+      <p>
+        "In line at " <a href="/counters/{running.counter_id}">{running.counter_name}</a>
+        " since {locale.moment_time(running.joined, zone: running.zone)}"
+      </p>
+      <HowMuchLonger counter_id={running.counter_id} elapsed={@minutes}/>
+    </div>
     <div class="row">
       <button class="ending" on.click={await finish(@decision.seen, :served)}>
         "It's my turn"
@@ -54,6 +59,17 @@ view RunningTimer(running: Running) {
       <button class="ghost" on.click={await discard(@decision.seen)}>"Discard"</button>
     </div>
   </aside>
+}
+
+// This reads the same curves as any visitor, so it can tell nothing more than they do.
+view HowMuchLonger(counter_id: Str, elapsed: Size) {
+  live picture = Server.curves.one(counter_id, :all_time)
+  live part = Server.timer.day_part()
+
+  if @picture is some(picture) and @part is some(some(part)) {
+    curve = if part is :morning { picture.morning } else { picture.afternoon }
+    <p class="remaining">{wording.how_much_longer(remaining.after(curve.tallies, elapsed))}</p>
+  }
 }
 
 fn finish(seen: Seen<Running>, outcome: Outcome) {

@@ -1,6 +1,7 @@
 // How figures are put into words.
 import ../../share/kaplan_meier { Curve, Share, enough_waits, everyone, half }
 import ../../share/likely { Range }
+import ../../share/remaining { Remaining }
 import ../../share/tally { Outcome }
 
 pub table outcome(ending: Outcome) -> Str {
@@ -42,6 +43,15 @@ fn served_in(curve: Curve) -> Int { curve.tallies.sum(minute => minute.served) }
 pub fn endings(curve: Curve) -> Text {
   gave_up = curve.tallies.sum(minute => minute.gave_up)
   "{served_in(curve).with_commas()} served, {gave_up.with_commas()} gave up"
+}
+
+pub fn how_much_longer(found: Remaining) -> Text {
+  match found {
+    :typically(0) => "Any minute now"
+    :typically(minutes) => "Typically {minutes} min more"
+    :too_few_this_long => "Too few have waited this long to say"
+    :too_many_gave_up => "Too many gave up to say"
+  }
 }
 
 // What a screen reader says in place of a chart.
