@@ -158,3 +158,49 @@ test "with no reports in the period, there's no verdict" with test_tabs {
     expect verdicts(own).is_empty()
   })
 }
+
+// ## On the large chart
+
+// Returns the minutes at which a range's bar begins and ends, on an axis that runs to `axis_end`.
+fn bar_span(tab: BrowserTab, part: DayPart, axis_end: F64) -> Text {
+  (frame, bar) = (tab.bounding_box(css(".plot")), tab.bounding_box(css(".{part.name} .bar")))
+  edges = [bar.x, bar.x + bar.width]
+  edges.map(x => ((x - frame.x) / frame.width * axis_end).abs().to_fixed(0)).join(" to ")
+}
+
+test "the chart marks each range apart from the other, and an open one runs on" with test_tabs {
+  play(() => {
+    tab = open_tab("/counters/{mixed_counter()}")
+    expect tab.texts(css(".range"))
+      == ["Mornings: Likely 5 to 48 min", "Afternoons: Likely 20 min or more"]
+    expect tab.count(css(".morning .starts.ends:not(.runs-on)")) == 1
+    expect tab.count(css(".afternoon .starts.runs-on:not(.ends)")) == 1
+    for width in [320, 1280] {
+      tab.resize(width, 800)
+      expect bar_span(tab, :morning, 50.0) == "5 to 48"
+      expect bar_span(tab, :afternoon, 50.0) == "20 to 50"
+      expect not tab.bounding_box(css(".range.morning"))
+        .overlaps(tab.bounding_box(css(".range.afternoon")))
+    }
+  })
+}
+
+test "the axis reaches a range that begins after the longest wait, unless it's zoomed"
+    with test_tabs {
+  play(() => {
+    post = listed("Post office")
+    report_waits(post, :morning, [10, 20, 30, 40, 80])
+    report_waits(post, :afternoon, [], gave_up: many(9, 90))
+    tab = open_tab("/counters/{post}")
+    expect tab.texts(css(".tick")).last() == "120 min"
+    expect bar_span(tab, :morning, 120.0) == "10 to 80"
+    expect bar_span(tab, :afternoon, 120.0) == "91 to 120"
+
+    // Neither bar may seem to begin or end at the hour.
+    tab.click("First hour only")
+    expect bar_span(tab, :morning, 60.0) == "10 to 60"
+    expect tab.count(css(".ends, .morning .runs-on, .afternoon .starts")) == 0
+    expect tab.texts(css(".range"))
+      == ["Mornings: Likely 10 to 80 min", "Afternoons: Likely 91 min or more"]
+  })
+}

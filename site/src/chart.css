@@ -61,6 +61,21 @@ svg { width: 100%; height: 100%; overflow: visible; clip-path: inset(-2px) }
 /* The two labels are at different heights, so that equal waits don't hide each other. */
 .morning .typical span { bottom: 1.6rem }
 
+/* A bar has an upright at each end that's on the axis, and otherwise runs off the edge. */
+.range { margin: -0.75rem 1.4rem 0.4rem 2.6rem; color: var(--series); print-color-adjust: exact }
+.range small { display: block; margin-inline: -2.6rem -1.4rem }
+.bar {
+  position: relative;
+  height: 13px;
+  background: linear-gradient(var(--series) 0 0) center / 100% 3px no-repeat;
+}
+.bar::before, .bar::after { position: absolute; inset-block: 0; background: var(--series) }
+.starts::before { content: ""; left: -1px; width: 2px }
+.bar::after { content: ""; left: 100%; width: 1.2rem }
+.ends::after { margin-left: -1px; width: 2px }
+.runs-on::after { clip-path: polygon(0 5px, 40% 5px, 40% 0, 100% 50%, 40% 100%, 40% 8px, 0 8px) }
+.bar:not(.ends, .runs-on)::after { inset-block: 5px; mask: linear-gradient(90deg, black, transparent) }
+
 .compact .plot { height: 7rem }
 .compact :is(.gave-up, .typical span) { display: none }
 

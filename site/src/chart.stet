@@ -1,7 +1,9 @@
 // Draws the share of people who are still waiting after each minute.
 import ../../share/day_part { DayPart }
 import ../../share/kaplan_meier { Curve }
+import ../../share/likely { Range }
 import ./plot { Axis }
+import ./wording
 
 // The frame in which `CurveLine`s are drawn. Its text is HTML, so it's the same size on any screen.
 pub view Chart(label: Str, axis: Axis, children: view(), is_small: Bool = false, on.point: Int) {
@@ -45,6 +47,25 @@ pub view CurveLine(curve: Curve, part: DayPart, axis: Axis) {
       }
     </div>
   }
+}
+
+// Goes under a Chart, whose axis it shares. Each range has a line to itself, so none hides another.
+pub view RangeBar(range: Range, part: DayPart, axis: Axis) {
+  // A zoomed axis may end before the range does, or before it begins.
+  live start = min(range.low, axis.end)
+  live end = min(range.high else axis.end, axis.end)
+
+  <div class="range {part.name}">
+    <small>"{part.label}: " <span class="unbroken">{wording.likely_range(range)}</span></small>
+    <div
+      class="bar"
+      class.starts={range.low == @start}
+      class.ends={range.high == @end}
+      class.runs-on={range.high is none}
+      style.margin-left="{axis.across(@start)}%"
+      style.width="{axis.across(@end - @start)}%"
+    ></div>
+  </div>
 }
 
 pub view Cursor(minute: Int, axis: Axis) {

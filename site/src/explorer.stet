@@ -1,14 +1,14 @@
 // A counter's large chart, which can be read at any minute.
 import ../../share/day_part { DayPart }
 import ../../share/kaplan_meier { Curve }
-import ./chart { Chart, Cursor, CurveLine, Legend }
-import ./plot { Axis, longest_wait }
+import ./chart { Chart, Cursor, CurveLine, Legend, RangeBar }
+import ./plot { Axis, last_marked }
 import ./wording
 
 pub view Explorer(morning: Curve, afternoon: Curve) {
   var is_zoomed = false
   var chosen_minute = 10
-  live longest = max(longest_wait(morning), longest_wait(afternoon))
+  live longest = max(last_marked(morning), last_marked(afternoon))
   live axis = Axis.up_to(if @is_zoomed { min(@longest, 60) } else { @longest })
   live minute = min(@chosen_minute, @axis.end)
 
@@ -32,6 +32,8 @@ pub view Explorer(morning: Curve, afternoon: Curve) {
       <CurveLine curve={morning} part={:morning} axis={@axis}/>
       <CurveLine curve={afternoon} part={:afternoon} axis={@axis}/>
     </Chart>
+    if morning.range is some(range) { <RangeBar range={range} part={:morning} axis={@axis}/> }
+    if afternoon.range is some(range) { <RangeBar range={range} part={:afternoon} axis={@axis}/> }
     <input
       type="range"
       aria-label="Minutes in line"

@@ -23,6 +23,9 @@ pub fn down(share: Share) -> F64 { F64(everyone - share) / 10_000.0 }
 
 pub fn longest_wait(curve: Curve) -> Int { max(curve.shares.size - 1, 0) }
 
+// A range may begin in the minute after the longest wait, and a chart that marks it needs that too.
+pub fn last_marked(curve: Curve) -> Int { max(longest_wait(curve), curve.range?.low else 0) }
+
 // An SVG path that steps down at each minute when the share falls. Its x is in minutes.
 pub fn steps(shares: [Share]) -> Text {
   var path = "M0 0", level: Share = everyone
