@@ -12,6 +12,12 @@
 .afternoon { --series: light-dark(#27609f, #82b6f2); --line-width: 2px }
 
 .pair { display: grid; grid-template-columns: 1fr 1fr; align-items: start; gap: 0.75rem }
+
+/* The narrowest phones have no room for two summaries side by side. */
+@media (max-width: 22rem) {
+  .pair:has(.summary) { grid-template-columns: 1fr }
+}
+
 hgroup { overflow-wrap: anywhere }
 .unbroken { white-space: nowrap }
 .account-name { max-width: 10rem; overflow: hidden; text-overflow: ellipsis }

@@ -5,10 +5,11 @@ import server/scenarios { becomes_true }
 import ../share/day_part { DayPart }
 import ../share/kaplan_meier { each_of, many }
 import ../share/tally { Minutes, Outcome }
-import ./account { signed_in }
+import ./account { joined, signed_in }
 import ./main { play }
 import ./manage { listed }
 import ./report { told }
+import ./timer { started }
 import ./waits { OwnWait, own_waits }
 
 with scenarios
@@ -24,11 +25,11 @@ pub fn report_waits(
 ) {
   (admin, hour) = (signed_in("admin"), if part is :morning { 0 } else { 12 })
   for i, minutes in served + gave_up {
-    joined = "{hour.zero_pad(2)}:00"
+    start = "{hour.zero_pad(2)}:00"
     left = "{(hour + minutes / 60).zero_pad(2)}:{(minutes % 60).zero_pad(2)}"
     outcome: Outcome = if i < served.size { :served } else { :gave_up }
     date = "{month}-{(i + 1).zero_pad(2)}"
-    admin.send(Server.waits.add(told(counter_id, joined, left, outcome: outcome, date: date)))
+    admin.send(Server.waits.add(told(counter_id, start, left, outcome: outcome, date: date)))
   }
 }
 
@@ -202,5 +203,64 @@ test "the axis reaches a range that begins after the longest wait, unless it's z
     expect tab.count(css(".ends, .morning .runs-on, .afternoon .starts")) == 0
     expect tab.texts(css(".range"))
       == ["Mornings: Likely 10 to 80 min", "Afternoons: Likely 91 min or more"]
+  })
+}
+
+// ## On a phone
+
+fn slowest_counter() -> Text {
+  permits = listed("Permit desk")
+  report_waits(permits, :morning, each_of(700, 711), gave_up: many(12, 100))
+  report_waits(permits, :afternoon, many(3, 0), gave_up: many(20, 719))
+  permits
+}
+
+fn are_one_line_each(tab: BrowserTab, selector: Str, line_height: F64) -> Bool {
+  tab.bounding_boxes(css(selector)).all(box => box.height < 1.5 * line_height)
+}
+
+test "at 320 pixels, each figure and phrase shows whole" with test_tabs {
+  set_time_limit(2m)
+  play(() => {
+    counter_id = if each(true, false) { mixed_counter() } else { slowest_counter() }
+    ann = joined("ann")
+    (_, tab) = (started(ann, counter_id), ann.open_tab("/"))
+    tab.resize(320, 800)
+    for address in ["/", "/counters/{counter_id}"] {
+      tab.visit(address)
+      expect are_one_line_each(tab, ".headline", 32.0)
+      expect are_one_line_each(tab, ".likely, .basis, .warning, .range small", 20.0)
+      expect are_one_line_each(tab, ".comparison", 33.0)
+      expect tab.count(css(".remaining")) == 1
+      expect not tab.overflows_horizontally(
+        css("html, aside, .card, .summary, .summary > *, .comparison, .range small")
+      )
+    }
+  })
+}
+
+test "where two summaries share a row, a line never breaks inside a count" with test_tabs {
+  play(() => {
+    tab = open_each_screen(slowest_counter())
+    tab.resize(360, 800)
+    expect tab.texts(css(".morning .basis span")) == ["12 served,", "12 gave up"]
+    expect are_one_line_each(tab, ".basis span", 18.0)
+  })
+}
+
+test "from 320 pixels up, a chart's labels stay apart" with test_tabs {
+  set_time_limit(2m)
+  play(() => {
+    post = listed("Post office")
+    report_waits(post, :morning, [each(30, 180, 719)])
+    tab = open_each_screen(post)
+    for width in [320, 360, 384, 385, 740, 1280] {
+      tab.resize(width, 800)
+      labels = tab.bounding_boxes(css(".tick"))
+      expect labels.size == 7
+      for i in 1..7 {
+        expect labels[i].x - (labels[i - 1].x + labels[i - 1].width) >= 4.0
+      }
+    }
   })
 }

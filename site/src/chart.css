@@ -18,6 +18,12 @@
 .tick { top: calc(100% + 0.4rem); translate: -50% }
 .cursor { inset-block: 0; border-left: 1px solid var(--foreground); opacity: 0.5 }
 
+/* On a phone, the last label's "min" goes under its number, to keep clear of the label before. */
+@media (max-width: 24rem) {
+  .chart { padding-bottom: 2.4rem }
+  .tick { width: min-content; line-height: 1.2; text-align: center; white-space: normal }
+}
+
 /* A curve is cut off where a zoomed axis ends, but with room for the width of its line. */
 .curve { inset: 0 }
 svg { width: 100%; height: 100%; overflow: visible; clip-path: inset(-2px) }

@@ -6,12 +6,13 @@
   display: flex;
   flex-wrap: wrap;
   align-items: center;
+  column-gap: 0.4rem;
   min-height: 2.6rem;
   font: 600 2rem/1.1 var(--font-heading);
 }
 .headline:not(.unknown)::after {
   content: "typical";
-  margin: 0.6rem 0 0 0.4rem;
+  margin-top: 0.6rem;
   color: var(--muted-foreground);
   font: 0.8rem var(--font-sans);
 }

@@ -19,7 +19,11 @@ pub view Summary(curve: Curve, part: DayPart) {
     <p class="headline" class.unknown={curve.typical is none}>{wording.typical_wait(curve)}</p>
     if curve.range is some(range) { <p class="likely">{wording.likely_range(range)}</p> }
     if curve.count() > 0 {
-      <small class="basis muted">{wording.endings(curve)}</small>
+      <small class="basis muted">
+        <span class="unbroken">"{wording.served(curve)},"</span>
+        " "
+        <span class="unbroken">{wording.gave_up(curve)}</span>
+      </small>
       if curve.typical is none {
         <small class="muted">"Curve stays above half"</small>
       }

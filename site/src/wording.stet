@@ -38,12 +38,13 @@ pub fn has_too_few(curve: Curve) -> Bool {
   curve.count() < enough_waits or (curve.typical is not none and served_in(curve) < enough_waits)
 }
 
-fn served_in(curve: Curve) -> Int { curve.tallies.sum(minute => minute.served) }
+pub fn served(curve: Curve) -> Text { "{served_in(curve).with_commas()} served" }
 
-pub fn endings(curve: Curve) -> Text {
-  gave_up = curve.tallies.sum(minute => minute.gave_up)
-  "{served_in(curve).with_commas()} served, {gave_up.with_commas()} gave up"
+pub fn gave_up(curve: Curve) -> Text {
+  "{curve.tallies.sum(minute => minute.gave_up).with_commas()} gave up"
 }
+
+fn served_in(curve: Curve) -> Int { curve.tallies.sum(minute => minute.served) }
 
 pub fn how_much_longer(found: Remaining) -> Text {
   match found {
