@@ -238,3 +238,18 @@ test "the worked example follows who is served and who gives up" with test_tabs 
     expect tab.count(css(".typical")) == 0
   })
 }
+
+test "the range, the verdict and the timer's line are explained" with test_tabs {
+  play(() => {
+    screen = open_tab("/how-it-works").screen()
+    for words in [
+      "How sure is it?",
+      "When should I go?",
+      "How much longer?",
+      "The range is for the typical wait, not for one person's",
+      "about one range in twenty can miss",
+    ] {
+      expect screen.contains(words)
+    }
+  })
+}

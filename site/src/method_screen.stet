@@ -57,6 +57,47 @@ view MethodScreen() at "/how-it-works" in Layout {
       </p>
     </section>
   </div>
+  <Guidance/>
+}
+
+view Guidance() {
+  <div class="columns">
+    <section>
+      <h2>"How sure is it?"</h2>
+      <p>
+        "A few reports can be lucky or unlucky, so a curve with five or more gets a likely range. "
+        "The range is for the typical wait, not for one person's, which can be much shorter or longer. "
+        "It tends to narrow as reports come in, and about one range in twenty can miss."
+      </p>
+      <p>
+        "“Or more” means that the reports can't say how high the typical wait might be. "
+        "“Too few to rely on” means that there are fewer than five waits, "
+        "or that a typical wait rests on fewer than five who were served."
+      </p>
+    </section>
+    <section>
+      <h2>"When should I go?"</h2>
+      <p>
+        "We compare mornings with afternoons once each has five waits. "
+        "One is called quicker only if it's ahead by more than luck would explain, by the log-rank test. "
+        "Its curve also has to fall to half while the other is still above half."
+      </p>
+      <p>"“No clear difference” doesn't mean that they're the same, only that the reports can't settle it."</p>
+    </section>
+    <section>
+      <h2>"How much longer?"</h2>
+      <p>
+        "While your timer runs, we look at everyone who has waited at least as long at that counter, "
+        "and who joined in the same part of the day. "
+        "You're told how many more minutes it takes their curve to fall by half, "
+        "so it can go up as well as down."
+      </p>
+      <p>
+        "We don't say if fewer than five have waited that long, "
+        "or if so many gave up that the curve never falls that far."
+      </p>
+    </section>
+  </div>
 }
 
 view Example() {
