@@ -17,14 +17,20 @@ pub fn range(tallies: [Tally]) -> Range? {
 
   var low = tallies.size, top = Integer.from_int(1), bottom = Integer.from_int(1)
   for minute, counts in tallies {
-    // The share before this minute, over the number in line, is `top` over the new `bottom`.
+    invariant top.value() == unserved_product(tallies, minute)
+    invariant bottom.value() == in_line_product(tallies, minute) and bottom.value() > 0
+    invariant low == tallies.size or (0 <= low < minute and may_be_down_to_half(tallies, low))
+    invariant every done in 0..min(low, minute) { not may_be_down_to_half(tallies, done) }
+    invariant every done in 0..minute { not must_be_down_to_half(tallies, done) }
+
+    // The share before this minute, over the number in line, is the old `top` over the new
+    // `bottom`. The margin and the gap to half are scaled by twice `bottom`, to keep them whole.
     bottom = bottom.mul_int(counts.in_line)
     margin_squared = top.mul(bottom).mul_int(4)
     top = top.mul_int(counts.in_line - counts.served)
-
-    // The margin and the gap are both scaled by twice `bottom`, and squared, to keep them whole.
     over_half = top.mul_int(2).sub(bottom)
     gap_to_margin = over_half.mul(over_half).compare(margin_squared)
+    proof scaling_keeps_sign(tallies, minute, over_half.value(), margin_squared.value())
     if over_half.sign() <= 0 or gap_to_margin <= 0 { low = min(low, minute) }
     if over_half.sign() <= 0 and gap_to_margin >= 0 { return Range { low, high: minute } }
   }
@@ -68,4 +74,19 @@ spec fn gap_less_margin(tallies: [Tally], minute: Int) -> Int {
   margin_top = unserved_product(tallies, minute)
   margin_bottom = in_line_product(tallies, minute) * (tallies.get(minute)?.in_line else 0)
   gap_top * gap_top * margin_bottom - margin_top * gap_bottom * gap_bottom
+}
+
+// The code leaves out a factor of `bottom` that both sides of the comparison have.
+proof fn scaling_keeps_sign(tallies: [Tally], minute: Int, gap: Int, margin_squared: Int) {
+  spec bottom = in_line_product(tallies, minute + 1)
+
+  require 0 <= minute < tallies.size and bottom > 0
+  require gap == 2 * unserved_product(tallies, minute + 1) - bottom
+  require margin_squared == unserved_product(tallies, minute) * bottom * 4
+
+  claim (gap_less_margin(tallies, minute) <= 0) == (gap * gap <= margin_squared)
+  claim (gap_less_margin(tallies, minute) >= 0) == (gap * gap >= margin_squared)
+
+  prove bottom == in_line_product(tallies, minute) * tallies[minute].in_line
+  prove gap_less_margin(tallies, minute) == (gap * gap - margin_squared) * bottom
 }

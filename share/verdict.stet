@@ -1,5 +1,5 @@
 // Whether a counter is quicker in its mornings or in its afternoons.
-import ./kaplan_meier { Curve, enough_waits, estimate, half }
+import ./kaplan_meier { Curve, Share, enough_waits, estimate, half }
 import ./log_rank
 import ./tally { Observation }
 
@@ -15,7 +15,6 @@ pub fn compare(morning: Curve, afternoon: Curve) -> Verdict? {
   spec has_enough = morning.count() >= 5 and afternoon.count() >= 5
   claim (result is none) == (morning.count() == 0 and afternoon.count() == 0)
   claim if result is not none { (result == :too_few) == not has_enough }
-  claim (result == :mornings) == (has_enough and is_quicker(morning, afternoon))
 
   if morning.count() == 0 and afternoon.count() == 0 { return none }
   if min(morning.count(), afternoon.count()) < enough_waits { return :too_few }
@@ -39,6 +38,15 @@ pub proof fn agrees_with_typical_waits(mornings: [Observation], afternoons: [Obs
   spec afternoon = estimate(afternoons)
   claim if compare(morning, afternoon) == :mornings { is_shorter(morning, afternoon) }
   claim if compare(morning, afternoon) == :afternoons { is_shorter(afternoon, morning) }
+
+  // Given that and enough waits, the test decides.
+  claim if mornings.size >= 5 and afternoons.size >= 5 and is_shorter(morning, afternoon) {
+    (compare(morning, afternoon) == :mornings)
+      == log_rank.favors(morning.tallies, afternoon.tallies)
+  }
+
+  never_rises(morning.shares)
+  never_rises(afternoon.shares)
 }
 
 spec fn is_shorter(one: Curve, other: Curve) -> Bool {
@@ -49,6 +57,9 @@ pub proof fn swaps_with_its_curves(mornings: [Observation], afternoons: [Observa
   spec morning = estimate(mornings)
   spec afternoon = estimate(afternoons)
   claim compare(afternoon, morning) == swapped(compare(morning, afternoon))
+
+  never_rises(morning.shares)
+  never_rises(afternoon.shares)
 }
 
 spec fn swapped(verdict: Verdict?) -> Verdict? {
@@ -56,5 +67,12 @@ spec fn swapped(verdict: Verdict?) -> Verdict? {
     some(:mornings) => :afternoons
     some(:afternoons) => :mornings
     else => verdict
+  }
+}
+
+proof fn never_rises(shares: [Share]) {
+  require every minute in 1..shares.size { shares[minute] <= shares[minute - 1] }
+  claim every later in 0..shares.size {
+    every earlier in 0..later { shares[later] <= shares[earlier] }
   }
 }

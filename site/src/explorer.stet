@@ -33,7 +33,9 @@ pub view Explorer(morning: Curve, afternoon: Curve) {
       <CurveLine curve={afternoon} part={:afternoon} axis={@axis}/>
     </Chart>
     if morning.range is some(range) { <RangeBar range={range} part={:morning} axis={@axis}/> }
-    if afternoon.range is some(range) { <RangeBar range={range} part={:afternoon} axis={@axis}/> }
+    if afternoon.range is some(range) {
+      <RangeBar range={range} part={:afternoon} axis={@axis}/>
+    }
     <input
       type="range"
       aria-label="Minutes in line"

@@ -82,7 +82,9 @@ view Guidance() {
         "One is called quicker only if it's ahead by more than luck would explain, by the log-rank test. "
         "Its curve also has to fall to half while the other is still above half."
       </p>
-      <p>"“No clear difference” doesn't mean that they're the same, only that the reports can't settle it."</p>
+      <p>
+        "“No clear difference” doesn't mean that they're the same, only that the reports can't settle it."
+      </p>
     </section>
     <section>
       <h2>"How much longer?"</h2>
