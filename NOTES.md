@@ -1,14 +1,14 @@
 # Notes
 
 ## Open questions
-1. Should a counter get a verdict in a period in which it has no reports, if it has older ones? For now it gets none, like any counter with no reports. It could say "Too few waits to compare".
-2. Does a typical wait rest on everyone in its curve who was served, or only on those who were served by that minute? For now it's everyone, which is the count that's shown under it. So five served at 1, 2, 3, 4 and 5 minutes have no warning.
+1. Should an undo work at a retired counter? For now it's refused, by rule 10, even if the counter was retired before the deletion. So a slip there can only be undone if a coordinator brings the counter back in time.
+2. Should a member at the daily limit be able to undo the deletion of an older wait, which wouldn't count toward it? For now that's refused, since rule 12 says that they gain no wait by any route.
 
 ## Rules that must always hold
 | Who | May see | May do |
 |-|-|-|
 | A visitor, who isn't signed in | Every counter and its curves | Join |
-| A member | That, and their own waits and timer | Report or time a wait, and correct or delete their own |
+| A member | That, and their own waits, timer and latest deletion | Report or time a wait, correct or delete their own, and undo their latest deletion |
 | A coordinator | That, and the list of accounts | That, with no daily limit, and list, edit and retire counters, and invite or disable members |
 | An admin | The same | That, and give out roles |
 
@@ -29,11 +29,13 @@
 15. A stated typical wait always lies within its likely range. A curve that never falls to half has no high end.
 16. A verdict never contradicts the typical waits beside it, and swapping the two curves swaps it.
 17. Ranges, verdicts and a timer's line tell nobody more about other people's waits or timers than the curves do.
+18. A wait that comes back is exactly the one that was deleted, and it comes back only once.
+19. Nobody else is offered a member's deletion, or can undo it.
 
 ### What a visitor can learn
 Curves stay live, with their 30-day and 90-day views, and this is the accepted limit of rules 3 and 14. Signing in, in any role, shows no more about other people's waits.
 - **At one look:** the counters, and how many waits of each length and ending each has in its mornings and in its afternoons, for all time, the last 90 days and the last 30. Nothing else about a wait or a timer.
-- **By looking again:** when those counts change. They do so as soon as a wait is reported, corrected or deleted, and at the counter's midnight when one leaves a period.
+- **By looking again:** when those counts change. They do so as soon as a wait is reported, corrected, deleted or brought back, and at the counter's midnight when one leaves a period.
 - **So a watcher can work out** the day of a wait that's under 90 days old. If they guess that a wait was timed, they also have its clock times, since it ended as it appeared. None of that names the member, though a coordinator might guess from who has just joined.
 
 ## Other rules
@@ -42,7 +44,7 @@ Curves stay live, with their 30-day and 90-day views, and this is the accepted l
 - A member may rejoin a line in the minute that they left it. A wait of 0 minutes can touch either end of another, but can't be inside one or be reported twice.
 - A member's waits at different counters may overlap.
 - If one person is served in the minute that another gives up, both count as in line for that minute.
-- A curve shows from its first wait. It says "Too few to rely on" while it has fewer than five waits, or has a typical wait and fewer than five who were served.
+- A curve shows from its first wait. It says "Too few to rely on" while it has fewer than five waits, or has a typical wait and fewer than five who were served. That counts everyone in the curve who was served, at any minute.
 - A curve ends at the longest wait that was reported, and says nothing about later minutes unless it has reached 0.
 - A percentage is never rounded to 0%, 50% or 100%. It reads "just over 50%", for example.
 - The first screen lists counters by name, with those that have no reports last. Its curves cover all time. A counter's own screen can narrow them to the last 30 or 90 days, including today.
@@ -63,15 +65,25 @@ All three use exact shares, never rounded ones. The share before minute 0 is 1, 
 - A curve with five or more waits has a likely range, even if it has no typical wait. Each minute up to its longest wait has a margin, which is the square root of (the share before that minute ÷ the number in line in it).
 - The low end is the first minute whose share minus its margin is at or below half, or else the minute after the longest wait. The high end is the first whose share plus its margin is, and there may be none. A range reads "Likely 5 to 48 min", "Likely 20 min or more" or "Likely 10 min".
 - The large chart marks each range on a line of its own, and its axis reaches each low end. An open range ends in an arrow. With "First hour only", a range that goes past the hour runs off the edge.
-- A counter with reports has a verdict, which is "Too few waits to compare" if either curve has fewer than five waits.
+- A period with no reports gets no verdict, even if the counter has older ones. Any other has one, which is "Too few waits to compare" if either curve has fewer than five waits.
+- A verdict is a plain line of text, in the color of the part of the day that it names, if it names one.
 - "Mornings are quicker" needs the log-rank test to favor mornings with a chi-square over 3.84, using the usual variance for ties and no continuity correction. Mornings must also have a typical wait, at which minute the afternoon curve hasn't ended and is above half. In the minute of its longest wait, a curve hasn't yet ended. "Afternoons are quicker" is the reverse, and anything else is "No clear difference".
 - Ranges and verdicts show on the first screen and on a counter's own, where they follow the period.
 - A running timer has a line on every screen. It uses its counter's all-time curve, for the part of the day in which the member joined.
 - When the timer shows E minutes, and fewer than five were in line in minute E, the line is "Too few have waited this long to say". Otherwise T is the first minute from E on whose share is at most half of the share before E. The line gives T − E, as "Typically 14 min more" or "Any minute now". With no such minute it's "Too many gave up to say".
 
 ### The daily limit
-- Reported and timed waits count together, at all counters, whatever dates they give. Each counts for exactly 24 hours from when it was first saved, through corrections and restarts. A deleted wait no longer counts.
-- At the limit, reporting a wait, starting a timer and finishing one are each refused with "You've added 20 waits in 24 hours. Try again later." A running timer stays, and can be discarded.
+- Reported and timed waits count together, at all counters, whatever dates they give. Each counts for exactly 24 hours from when it was first saved, through corrections and restarts. A deleted wait no longer counts, and one that's brought back counts for what's left of its 24 hours.
+- At the limit, reporting a wait, starting a timer, finishing one and undoing a deletion are each refused with "You've added 20 waits in 24 hours. Try again later." A running timer stays, and can be discarded.
 - A request that would be refused anyway, as at a retired counter, gets that reason instead.
 - The role that matters is the one held when asking. So if a coordinator is made a member, what they saved in the last 24 hours counts.
 - Waits that were saved before there was a limit stay in their curves, and never count toward it.
+
+### Undoing a deletion
+- "My waits" offers to undo a member's latest deletion, above the list, and names the wait by its counter, date and joining time. The offer lasts 10 minutes by the server's clock, on all of their devices and through a restart. Then the deleted wait is forgotten.
+- Another deletion replaces the offer, and undoing that one doesn't bring the earlier offer back. Corrections and discarded timers get no undo, and leave the offer as it is.
+- An undo puts the wait back with the same counter, times, length and ending, even if it's now too old to report.
+- From the moment that the 10 minutes are up, an undo gets "It's too late to undo that." Before then, one from a screen that's out of date is told that the wait is already back, or that only the latest deletion can be undone.
+- The rules that must always hold outrank an undo. So it's refused while the wait would overlap another of the member's (8), its counter is retired (10) or has been given another time zone (11), or the member is at the daily limit (12). So it is if the server's clock has been set back to before the wait ended (7).
+- A refusal gives its reason and changes nothing, so the member can try again while the offer lasts.
+- A deleted wait doesn't hold its counter's time zone fixed. The offer still gives the time that the member's list showed.
