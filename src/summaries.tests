@@ -160,6 +160,26 @@ test "with no reports in the period, there's no verdict" with test_tabs {
   })
 }
 
+// These two classes give the summaries and the curves their colors too.
+test "a verdict has the color of the part of the day that it names, if any" with test_tabs {
+  play(() => {
+    (mornings, afternoons, colored) = each(
+      (many(5, 10), many(5, 30), ["Mornings are quicker", ""]),
+      (many(5, 30), many(5, 10), ["", "Afternoons are quicker"]),
+      (many(5, 10), many(5, 10), ["", ""]),
+      (many(5, 10), many(4, 30), ["", ""]),
+    )
+    post = listed("Post office")
+    report_waits(post, :morning, mornings)
+    report_waits(post, :afternoon, afternoons)
+    tab = open_each_screen(post)
+    expect verdicts(tab).size == 1
+    for part in DayPart.all {
+      expect tab.texts(css(".comparison.{part.name}")).join("") == colored[Int(part)]
+    }
+  })
+}
+
 // ## On the large chart
 
 // Returns the minutes at which a range's bar begins and ends, on an axis that runs to `axis_end`.
@@ -230,7 +250,7 @@ test "at 320 pixels, each figure and phrase shows whole" with test_tabs {
       tab.visit(address)
       expect are_one_line_each(tab, ".headline", 32.0)
       expect are_one_line_each(tab, ".likely, .basis, .warning, .range small", 20.0)
-      expect are_one_line_each(tab, ".comparison", 33.0)
+      expect are_one_line_each(tab, ".comparison", 23.0)
       expect tab.count(css(".remaining")) == 1
       expect not tab.overflows_horizontally(
         css("html, aside, .card, .summary, .summary > *, .comparison, .range small")

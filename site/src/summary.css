@@ -18,12 +18,5 @@
 }
 .unknown { color: var(--muted-foreground); font-size: 1.2rem }
 
-.comparison {
-  margin: 0;
-  padding: 0.35rem 0.6rem;
-  border: 1px solid var(--border);
-  border-radius: var(--radius);
-  color: var(--muted-foreground);
-  text-align: center;
-}
-.comparison:is(.mornings, .afternoons) { background: var(--selected); color: var(--foreground); font-weight: 600 }
+.comparison { margin: 0; color: var(--muted-foreground); font: italic 1.15rem/1.3 var(--font-heading) }
+.comparison:is(.morning, .afternoon) { color: var(--series); font-weight: 600 }

@@ -7,7 +7,9 @@ import ./wording
 
 pub view VerdictLine(verdict: Verdict?) {
   if verdict is some(found) {
-    <p class="comparison {found.name}">{found.label}</p>
+    <p class="comparison" class.morning={found is :mornings} class.afternoon={found is :afternoons}>
+      {found.label}
+    </p>
   }
 }
 
