@@ -97,7 +97,15 @@ pub fn State.correct_wait(edit self, tx: saved_state.Tx, id: Str, wait: Wait) {
 }
 
 pub fn State.delete_wait(edit self, tx: saved_state.Tx, id: Str) {
-  _ = @own_wait(tx, id)
+  wait = @own_wait(tx, id)
+  @deletions.put(tx.user_id, Deletion {
+    wait_id: id,
+    wait,
+    first_saved: @first_saved.get(id),
+    zone: @counter(wait.counter_id).zone,
+    expires: tx.now + 10m,
+  })
+
   @waits.remove(id)
   @reporters.remove(id)
   @first_saved.remove(id)

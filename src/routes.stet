@@ -10,6 +10,7 @@ import ./people
 import ./reset
 import ./state { database }
 import ./timer
+import ./undo
 import ./waits
 
 // To keep one user from filling the server, add `calls_per_tenant` (`stet doc OVERLOAD`).
@@ -28,10 +29,12 @@ pub fn add(edit router: backend.Router) {
   people.add_routes(edit router)
   reset.add_routes(edit router)
   timer.add_routes(edit router)
+  undo.add_routes(edit router)
   waits.add_routes(edit router)
   backend.add_sign_out(edit router, database)
   router.background(() => account_mail.send_codes(database))
   router.background(() => account_mail.send_links(database))
+  router.background(() => state.forget_expired_deletions())
 }
 
 // Says who sent each request.

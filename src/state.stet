@@ -3,6 +3,7 @@
 part access
 part anonymity
 part daily_limit
+part deletions
 part terms
 
 import calls
@@ -10,6 +11,7 @@ import time
 import tzdata
 import zone { Zone }
 import server/backend { Now, User }
+import server/jobs
 import server/members
 import server/saved_state
 import server/store
@@ -71,6 +73,9 @@ pub type State {
 
   // When each wait was first saved, by its id. Waits from before the daily limit have no row here.
   first_saved: store.Table<Text, Moment> = store.Table(),
+
+  // By member id.
+  deletions: store.Table<Text, Deletion, store.InMemory, DeletionIndexes> = store.Table(),
 }
 
 pub State is store.Tables
@@ -95,7 +100,7 @@ pub State is saved_state.Stored {
   // This runs after every change, whichever mutation, job or sign-up made it. If a rule is broken,
   // nothing is saved.
   fn rules(before: State, after: State, edit tx: saved_state.Tx) {
-    State { names, counters, waits, reporters, timers, first_saved } = after
+    State { names, counters, waits, reporters, timers, first_saved, deletions } = after
     is_coordinator = tx.role >= Role.coordinator.rank()
 
     only_own_name = names.all_changes(before.names, (member_id, _, _) => member_id == tx.user_id)
@@ -187,6 +192,22 @@ pub State is saved_state.Stored {
     only_own_timer = timers.all_changes(before.timers, (member_id, _, _) => member_id == tx.user_id)
     kept_own_timer = tx.keeps_rule("only its member can start or stop a timer", only_own_timer)
     proved require kept_own_timer
+
+    // The job that forgets a deletion has no caller.
+    only_own_deletion = deletions.all_changes(before.deletions, (member_id, was, deletion) => {
+      member_id == tx.user_id or (deletion is none and was is some(last) and last.expires <= tx.now)
+    })
+
+    kept_own_deletion =
+      tx.keeps_rule("only its member can touch a deletion until it expires", only_own_deletion)
+    proved require kept_own_deletion
+
+    are_faithful = deletions.all_changes(before.deletions, (member_id, _, saved) => {
+      saved is not some(deletion) or is_deleted(before, after, member_id, deletion, tx.now)
+    })
+
+    kept_faithful = tx.keeps_rule("a deletion holds the member's wait just as it was", are_faithful)
+    proved require kept_faithful
   }
 
   fn invariants(before: State, after: State, edit checks: saved_state.Checks) {
@@ -206,6 +227,22 @@ fn is_dated(before: State, after: State, id: Str, now: Moment) -> Bool {
     (true, true) => saved == before.first_saved.get(id)
     (_, false) => saved is none
   }
+}
+
+fn is_deleted(
+  before: State,
+  after: State,
+  member_id: Str,
+  deletion: Deletion,
+  now: Moment,
+) -> Bool {
+  Deletion { wait_id, wait, first_saved, zone, expires } = deletion
+  before.reporters.get(wait_id) == member_id
+    and before.waits.get(wait_id) == wait
+    and before.first_saved.get(wait_id) == first_saved
+    and before.counters.get(wait.counter_id)?.zone == zone
+    and expires == now + 10m
+    and not after.waits.has(wait_id)
 }
 
 // Don't merge these two with `overlaps_another` and `Wait.overlaps`, which they're here to check.

@@ -40,8 +40,11 @@ pub fn with_one_wait(wait: Wait, zone_name: Str) -> State {
 
 // Makes an edit to the sample as `user_id`, and returns the name of the rule that it breaks.
 fn broken_rule(user_id: Str, role: Role, make_edit: fn(edit State)) -> Text? {
-  before = sample_state()
-  var after = copy before, tx = saved_state.fake_tx(user_id, noon, role.rank())
+  broken_from(sample_state(), saved_state.fake_tx(user_id, noon, role.rank()), make_edit)
+}
+
+fn broken_from(before: State, take tx: saved_state.Tx, make_edit: fn(edit State)) -> Text? {
+  var after = copy before
   make_edit(edit after)
   saved_state.run_rules(before, after, edit tx)
   tx.broken_rule.map(rule => "{rule.text()}")
@@ -177,4 +180,46 @@ test "only its member can start or stop a timer" {
   expect broken_rule("ann", :member, db => db.timers.put("ann", timer)) is none
   expect broken_rule("bo", :admin, db => db.timers.put("ann", timer))
     == "only its member can start or stop a timer"
+}
+
+const anns_deletion = Deletion {
+  wait_id: "1",
+  wait: anns_wait,
+  first_saved: noon,
+  zone: "UTC",
+  expires: noon + 10m,
+}
+
+fn delete_and_keep(edit db: State, member_id: Str, deletion: Deletion) {
+  delete(edit db, "1")
+  db.deletions.put(member_id, deletion)
+}
+
+test "a deletion holds the member's wait just as it was" {
+  rule = "a deletion holds the member's wait just as it was"
+  altered = each(
+    Deletion { ..anns_deletion, wait_id: "2" },
+    Deletion { ..anns_deletion, wait: Wait { ..anns_wait, outcome: :served } },
+    Deletion { ..anns_deletion, first_saved: none },
+    Deletion { ..anns_deletion, zone: "Asia/Tokyo" },
+    Deletion { ..anns_deletion, expires: noon + 11m },
+  )
+  expect broken_rule("ann", :member, db => delete_and_keep(edit db, "ann", anns_deletion)) is none
+  expect broken_rule("ann", :member, db => delete_and_keep(edit db, "ann", altered)) == rule
+  expect broken_rule("ann", :member, db => db.deletions.put("ann", anns_deletion)) == rule
+}
+
+// The same as `broken_rule`, some time after Ann deleted her wait.
+fn broken_after_deletion(user_id: Str, later: Duration, make_edit: fn(edit State)) -> Text? {
+  var before = sample_state()
+  delete_and_keep(edit before, "ann", anns_deletion)
+  broken_from(before, saved_state.fake_tx(user_id, noon + later, Role.admin.rank()), make_edit)
+}
+
+test "only its member can touch a deletion until it expires" {
+  rule = "only its member can touch a deletion until it expires"
+  other = each("bo", "")
+  expect broken_after_deletion(other, 10m, db => db.deletions.remove("ann")) is none
+  expect broken_after_deletion(other, 10m - 1ms, db => db.deletions.remove("ann")) == rule
+  expect broken_rule("ann", :admin, db => delete_and_keep(edit db, "bo", anns_deletion)) == rule
 }
