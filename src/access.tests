@@ -9,6 +9,7 @@ import ./people { invited }
 import ./report { told }
 import ./timer { started }
 import ./waits { in_january, own_waits }
+import ./undo
 
 // This fails if a user can see or change what's another's, or use what's only for staff. It finds
 // each export by itself, so only what's meant for everyone is listed.
@@ -99,6 +100,9 @@ fn try_own_waits(member: TestClient, counter_id: Str) {
   member.send(Server.waits.add(first))
   id = copy own_waits(member)[0].id
   _ = member.send(Server.waits.correct(id, Edit.of(first, second)))
+  member.send(Server.waits.delete(id, Seen.of(second)))
+  offer = member.send(Server.undo.offer()) else panic("it has just been deleted")
+  member.send(Server.undo.accept(id, offer.expires))
   member.send(Server.waits.delete(id, Seen.of(second)))
   member.send(Server.timer.discard(started(member, counter_id)))
   _ = member.send(Server.timer.finish(started(member, counter_id), :served))

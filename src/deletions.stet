@@ -17,6 +17,43 @@ pub fn State.own_deletion(self, user: User, now: Moment) -> Deletion? {
   if now < deletion.expires { deletion } else { none }
 }
 
+pub fn State.restore_wait(edit self, tx: saved_state.Tx, id: Str, expires: Moment) {
+  Deletion { wait, first_saved, zone, .. } = @offered_deletion(tx, id, expires)
+  @check_takes_waits(wait.counter_id)
+  if @counter(wait.counter_id).zone != zone {
+    fail calls.invalid("That counter's time zone has changed, so the wait's times would be wrong.")
+  }
+
+  if tx.now < wait.left() {
+    fail calls.invalid("The server's clock was set back. Try again shortly.")
+  }
+
+  @check_no_overlap(tx.user_id, id, wait)
+  @check_under_limit(tx)
+  @waits.insert(id, wait)
+  @reporters.insert(id, tx.user_id)
+  if first_saved is some(saved) { @first_saved.put(id, saved) }
+  @deletions.remove(tx.user_id)
+}
+
+// An expired deletion has usually been forgotten, so the caller says when theirs expires. That has
+// to match the saved time, so it can't buy them any longer. No refusal depends on anyone else's
+// rows.
+fn State.offered_deletion(self, tx: saved_state.Tx, id: Str, expires: Moment) -> Deletion {
+  if tx.now >= expires { fail calls.invalid("It's too late to undo that.") }
+  if @reporters.get(id) == tx.user_id {
+    fail calls.invalid("That wait is already back in your list.")
+  }
+
+  if @deletions.get(tx.user_id) is some(latest)
+      and latest.wait_id == id
+      and latest.expires == expires {
+    return latest
+  }
+
+  fail calls.not_found("Only your latest deletion can be undone.")
+}
+
 // Each removal is a save, so it also takes the offer off the member's open screens.
 pub fn forget_expired_deletions() {
   jobs.when_due(database, db => db.deletions.times(it => it.expires), forget_if_expired)

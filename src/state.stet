@@ -183,7 +183,10 @@ pub State is saved_state.Stored {
     proved require kept_dated
 
     within_limit = waits.all_changes(before.waits, (_, was, _) => {
-      was is not none or is_coordinator or after.count_recent(tx.user_id, tx.now) <= 20
+      was is not none
+        or is_coordinator
+        or (before.count_recent(tx.user_id, tx.now) < 20
+          and after.count_recent(tx.user_id, tx.now) <= 20)
     })
 
     kept_limit = tx.keeps_rule("a member never gains a 21st wait in 24 hours", within_limit)
@@ -208,6 +211,14 @@ pub State is saved_state.Stored {
 
     kept_faithful = tx.keeps_rule("a deletion holds the member's wait just as it was", are_faithful)
     proved require kept_faithful
+
+    come_back = deletions.all_changes(before.deletions, (_, was, deletion) => {
+      (some(last), none) = (was, deletion) else return true
+      last.expires <= tx.now or is_restored(before, after, last.wait_id, tx.now)
+    })
+
+    kept_come_back = tx.keeps_rule("an undo puts back just the wait that was deleted", come_back)
+    proved require kept_come_back
   }
 
   fn invariants(before: State, after: State, edit checks: saved_state.Checks) {
@@ -223,7 +234,7 @@ pub State is saved_state.Stored {
 fn is_dated(before: State, after: State, id: Str, now: Moment) -> Bool {
   saved = after.first_saved.get(id)
   match (before.waits.has(id), after.waits.has(id)) {
-    (false, true) => saved == now
+    (false, true) => saved == now or is_restored(before, after, id, now)
     (true, true) => saved == before.first_saved.get(id)
     (_, false) => saved is none
   }
@@ -243,6 +254,19 @@ fn is_deleted(
     and before.counters.get(wait.counter_id)?.zone == zone
     and expires == now + 10m
     and not after.waits.has(wait_id)
+}
+
+// The wait is back as it was, in time, and its deletion has been used up.
+fn is_restored(before: State, after: State, id: Str, now: Moment) -> Bool {
+  member_id = after.reporters.get(id) else return false
+  Deletion { wait_id, wait, first_saved, zone, expires } =
+    before.deletions.get(member_id) else return false
+  wait_id == id
+    and after.waits.get(id) == wait
+    and after.first_saved.get(id) == first_saved
+    and after.counters.get(wait.counter_id)?.zone == zone
+    and now < expires
+    and not after.deletions.has(member_id)
 }
 
 // Don't merge these two with `overlaps_another` and `Wait.overlaps`, which they're here to check.

@@ -223,3 +223,42 @@ test "only its member can touch a deletion until it expires" {
   expect broken_after_deletion(other, 10m - 1ms, db => db.deletions.remove("ann")) == rule
   expect broken_rule("ann", :admin, db => delete_and_keep(edit db, "bo", anns_deletion)) == rule
 }
+
+fn put_back(edit db: State, wait: Wait) {
+  report(edit db, "ann", "1", wait)
+  db.deletions.remove("ann")
+}
+
+test "an undo puts back just the wait that was deleted" {
+  rule = "an undo puts back just the wait that was deleted"
+  altered = each(Wait { ..anns_wait, outcome: :served }, shifted(60, 20), shifted(0, 21))
+  expect broken_after_deletion("ann", 10m - 1ms, db => put_back(edit db, anns_wait)) is none
+  expect broken_after_deletion("ann", 0s, db => put_back(edit db, altered)) == rule
+  expect broken_after_deletion("ann", 1m, db => db.deletions.remove("ann")) == rule
+  redated = broken_after_deletion("ann", 1m, db => {
+    put_back(edit db, anns_wait)
+    db.first_saved.put("1", noon + 1m)
+  })
+
+  expect redated == rule
+}
+
+test "a wait only keeps its old date if it comes back to its member, in time, and once" {
+  rule = "a wait has the time that it was first saved"
+  expect broken_after_deletion("ann", 10m, db => put_back(edit db, anns_wait)) == rule
+  expect broken_after_deletion("ann", 1m, db => report(edit db, "ann", "1", anns_wait)) == rule
+  expect broken_after_deletion("bo", 1m, db => report(edit db, "bo", "1", anns_wait)) == rule
+}
+
+test "a member at the limit doesn't even gain a wait that's too old to count" {
+  var before = sample_state()
+  delete_and_keep(edit before, "ann", Deletion { ..anns_deletion, first_saved: none })
+  count = each(19, 20)
+  report_more(edit before, "ann", count)
+  broken = broken_from(before, saved_state.fake_tx("ann", noon), db => {
+    put_back(edit db, anns_wait)
+    db.first_saved.remove("1")
+  })
+
+  expect broken == if count == 20 { "a member never gains a 21st wait in 24 hours" } else { none }
+}

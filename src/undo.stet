@@ -1,7 +1,7 @@
 // Undoing a member's latest deletion.
 import time
 import tzdata
-import server/backend { Now, User }
+import server/backend { Now, Tx, User }
 import ./state { State }
 
 // `date` and `joined` are as the member's list showed them.
@@ -18,4 +18,9 @@ export query offer(user: User, db: State, now: Now) -> Offer? {
   clock = tzdata.load(zone) else panic("a zone's name is checked before it's saved")
   (counter, joined) = (db.counter(wait.counter_id), clock.to_local(wait.joined))
   Offer { wait_id, counter_name: counter.name, date: joined.date, joined: joined.time, expires }
+}
+
+// Takes the offer that the member's screen showed, so that it can't undo a later deletion.
+export mutation accept(edit db: State, edit tx: Tx, wait_id: Text, expires: Moment) {
+  db.restore_wait(tx, wait_id, expires)
 }
