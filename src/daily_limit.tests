@@ -9,6 +9,7 @@ import ./people { invited }
 import ./report { Report }
 import ./waits { in_january, limit_message, own_waits }
 import ./timer { started }
+import ./undo { deleted, expect_refusal }
 
 // Any refusal but the limit's fails the test.
 fn is_accepted(reply: Reply) -> Bool {
@@ -123,6 +124,41 @@ test "a 20th wait that's sent again after a lost reply isn't refused" with scena
   })
 }
 
+test "an undo can't take a member past the limit, even beside a report from another device"
+    with scenarios {
+  play(() => {
+    (post, ann) = (listed("Post office"), joined("ann"))
+    report_many(ann, post, 20)
+    undo.undo(ann, deleted(ann, 10))
+    expect not can_report(ann, post, 20)
+
+    made = deleted(ann, 10)
+    requests = [
+      ann.new_call(Server.undo.accept(made.wait_id, made.expires)),
+      signed_in("ann").new_call(Server.waits.add(in_january(post, 20))),
+    ]
+    replies = simulate(only: [], () => tasks.map_index(2, i => requests[i].send()))
+    expect replies.count(is_accepted) == 1 and own_waits(ann).size == 20
+  })
+}
+
+test "at the limit an undo is refused, even of a wait that no longer counts" with scenarios {
+  play(() => {
+    (post, ann) = (listed("Post office"), joined("ann"))
+    ann.send(Server.waits.add(in_january(post, 100)))
+    scenarios.wait(5m)
+    report_many(ann, post, 19)
+    scenarios.wait(24h - 4m)
+    expect can_report(ann, post, 19)
+    made = deleted(ann, 10)
+    expect_refusal(ann, made, limit_message)
+
+    scenarios.wait(5m)
+    undo.undo(ann, made)
+    expect own_waits(ann).size == 21
+  })
+}
+
 // The release before the limit saved these files, as a scene began. Ann had just reported mornings
 // of 1 to 30 minutes, giving up on every fifth, and that release gave these shares.
 const old_files = embed "before_the_limit/"
@@ -145,7 +181,9 @@ test "waits from before the limit stay in their curves, and don't count toward i
     old_wait = copy own_waits(ann)[0]
     served = Report { ..old_wait.report, outcome: :served }
     _ = ann.send(Server.waits.correct(old_wait.id, Edit.of(old_wait.report, served)))
-    report_many(ann, post, 20)
+    report_many(ann, post, 19)
+    undo.undo(ann, deleted(ann, old_wait.minutes))
+    expect can_report(ann, post, 19)
     ann.send(Server.waits.delete(old_wait.id, Seen.of(served)))
     expect not can_report(ann, post, 20) and own_waits(ann).size == 49
   })
@@ -162,20 +200,29 @@ type Step =
   | finish_timer
   | correct_oldest
   | delete_oldest
+  | undo_deletion
   | let_ten_hours_pass
   | swap_role
   | restart
 
 type Steps = List<(Member, Step)> where it.size <= 20
 
-// `ages` has the hours since each of their waits was saved, in the order that they were.
-data Model { ages: List<Int> = [], is_coordinator: Bool = false }
+// `ages` has the hours since each of their waits was saved, in the order that they were. `deleted`
+// has those of the wait that they could bring back.
+data Model { ages: List<Int> = [], deleted: Int? = none, is_coordinator: Bool = false }
 
 fn Model.may_add(self) -> Bool { @is_coordinator or @ages.count(hours => hours < 24) < 20 }
 
 fn Model.check_adding(edit self, reply: Reply) {
   expect is_accepted(reply) == @may_add()
   if @may_add() { @ages.push(0) }
+}
+
+fn Model.check_undoing(edit self, reply: Reply) {
+  expect is_accepted(reply) == @may_add()
+  if @may_add() {
+    @ages.insert(0, @deleted.take() else panic("it shouldn't have been offered"))
+  }
 }
 
 fn check_against_model(steps: [(Member, Step)]) {
@@ -206,12 +253,19 @@ fn check_against_model(steps: [(Member, Step)]) {
       }
       :delete_oldest => if oldest is some(own) {
         member.send(Server.waits.delete(own.id, Seen.of(own.report)))
-        _ = models[at].ages.remove(0)
+        models[at].deleted = models[at].ages.remove(0)
+      }
+      :undo_deletion => if member.send(Server.undo.offer()) is some(made) {
+        reply = member.post_call(Server.undo.accept(made.wait_id, made.expires))
+        models[at].check_undoing(reply)
       }
       :let_ten_hours_pass => {
         for (client, _) in members { discard_any_timer(client) }
         scenarios.wait(10h)
-        for edit model in models { model.ages = model.ages.map(hours => hours + 10) }
+        for edit model in models {
+          model.ages = model.ages.map(hours => hours + 10)
+          model.deleted = none
+        }
       }
       :swap_role => {
         models[at].is_coordinator = not models[at].is_coordinator
@@ -245,6 +299,15 @@ test "the limit goes by the role that a member has when they ask" with scenarios
     :flood, :swap_role, :flood, :let_ten_hours_pass, :flood, :start_timer, :swap_role,
     :finish_timer, :let_ten_hours_pass, :let_ten_hours_pass, :report_one, :let_ten_hours_pass,
     :flood,
+  ]
+  play(() => check_against_model(steps.map(step => (Member.ann, step))))
+}
+
+test "a wait that's brought back counts for just what's left of its 24 hours" with scenarios {
+  steps: List<Step> = [
+    :flood, :let_ten_hours_pass, :let_ten_hours_pass, :delete_oldest, :restart, :undo_deletion,
+    :report_one, :let_ten_hours_pass, :flood, :delete_oldest, :undo_deletion, :swap_role,
+    :undo_deletion,
   ]
   play(() => check_against_model(steps.map(step => (Member.ann, step))))
 }
