@@ -1,23 +1,24 @@
 import calls { Edit, Seen }
 import tasks
+import test_tabs { BrowserTab, css, open_tab }
 import server/saved_state
-import server/scenarios { TestClient, anonymous, kill, start, stored_rows }
-import ./account { joined, signed_in }
+import server/scenarios { TestClient, anonymous, becomes_true, kill, start, stored_rows }
+import ./account { joined, sign_in_by_form, signed_in }
 import ./main { play }
 import ./counters { Details }
 import ./manage { counter_now, listed, retire }
 import ./report { Report, told }
 import ./timer { started }
 import ./wait { Wait }
-import ./waits { own_waits }
+import ./waits { own_waits, rows }
 import ./curves
 
 with scenarios
 
-// Reports a morning's wait of up to 28 minutes, on that day of February.
+// Reports a wait from 09:00. Its day of February is its length, or else the last.
 fn report_wait(member: TestClient, counter_id: Str, minutes: Int, is_served: Bool = true) {
-  number = minutes.zero_pad(2)
-  report = told(counter_id, "09:00", "09:{number}", date: "2027-02-{number}")
+  date = "2027-02-{min(minutes, 28).zero_pad(2)}"
+  report = told(counter_id, "09:00", "09:{minutes.zero_pad(2)}", date: date)
   member.send(Server.waits.add(Report {
     ..report,
     outcome: if is_served { :served } else { :gave_up },
@@ -96,9 +97,9 @@ fn saved_rows() -> List<scenarios.StoredRow> {
 }
 
 pub fn expect_refusal(member: TestClient, made: Offer, message: Str) {
-  rows = saved_rows()
+  earlier = saved_rows()
   expect undo(member, made) fails e and e.message == message
-  expect saved_rows() == rows
+  expect saved_rows() == earlier
 }
 
 const too_late = "It's too late to undo that."
@@ -109,7 +110,7 @@ test "an undo leaves every row as it was before the deletion, even through a cra
   play(() => {
     (post, ann) = (listed("Post office"), joined("ann"))
     report_wait(ann, post, 12, is_served: false)
-    rows = saved_rows()
+    earlier = saved_rows()
     scenarios.wait(1h)
     made = deleted(ann, 12)
     same_call = ann.with_header("idempotency-key", "k1")
@@ -117,7 +118,7 @@ test "an undo leaves every row as it was before the deletion, even through a cra
     undo(same_call, made)
     kill()
     start([])
-    expect saved_rows() == rows and rows.size == 3
+    expect saved_rows() == earlier and earlier.size == 3
   })
 }
 
@@ -234,5 +235,135 @@ test "an undo is refused while the server's clock says that the wait hasn't ende
     scenarios.wait(5m)
     undo(ann, made)
     expect lengths(ann) == [12]
+  })
+}
+
+// ## Through the page
+
+fn offers(tab: BrowserTab) -> List<Text> { tab.texts(css(".offer p")) }
+
+fn offer_for(day: Int) -> List<Text> {
+  ["Deleted your wait at Post office on Feb {day}, 2027, 9:00 AM."]
+}
+
+fn delete_on(tab: BrowserTab, day: Int) {
+  tab.click("Delete Post office, Feb {day}, 9:00 AM")
+  tab.click("Delete")
+}
+
+fn morning(tab: BrowserTab) -> List<Text> {
+  tab.texts(css(".summary.morning :is(.headline, .likely, .basis)"))
+}
+
+test "a deletion leaves a visitor's open screen, and an undo brings it back" with test_tabs {
+  play(() => {
+    (post, ann) = (listed("Post office"), joined("ann"))
+    for minutes in [5, 10, 15, 20, 12] { report_wait(ann, post, minutes, is_served: minutes != 12) }
+    (visitor, tab) =
+      (open_tab(if each(true, false) { "/" } else { "/counters/{post}" }), ann.open_tab("/waits"))
+    (picture, list) = (visitor.screen(), rows(tab, 5))
+    expect morning(visitor) == ["15 min", "Likely 5 min or more", "4 served, 1 gave up"]
+    expect offers(tab).is_empty()
+
+    delete_on(tab, 12)
+    expect offers(tab) == offer_for(12) and rows(tab, 5).size == 4
+    expect becomes_true(5s, () => morning(visitor) == ["10 min", "4 served, 0 gave up"])
+
+    tab.click("Undo")
+    expect offers(tab).is_empty() and rows(tab, 5) == list
+    expect becomes_true(5s, () => visitor.screen() == picture)
+  })
+}
+
+test "after a restart another device can undo, and the wait is like any other" with test_tabs {
+  play(() => {
+    (post, ann) = (listed("Post office"), joined("ann"))
+    report_wait(ann, post, 12)
+    _ = deleted(ann, 12)
+    kill()
+    start([])
+    wait_until(at("2027-03-01T09:09:50Z"))
+    phone = open_tab("/waits", browser: "phone")
+    sign_in_by_form(phone, "ann", "a-password")
+    phone.reload()
+    expect offers(phone) == offer_for(12) and phone.is_visible("You haven't reported a wait yet.")
+    phone.click("Undo")
+    expect rows(phone, 5) == ["Post office | Feb 12, 2027 | 9:00 AM to 9:12 AM | 12 min | Served"]
+
+    phone.click("Correct Post office, Feb 12, 9:00 AM")
+    phone.type("Left the line", "09:15")
+    phone.click("Save")
+    delete_on(phone, 12)
+    scenarios.wait(1m)
+    phone.click("Undo")
+    expect rows(phone, 5) == ["Post office | Feb 12, 2027 | 9:00 AM to 9:15 AM | 15 min | Served"]
+  })
+}
+
+test "the offer leaves an open screen after 10 minutes, and a late undo is told so" with test_tabs {
+  play(() => {
+    (post, ann) = (listed("Post office"), joined("ann"))
+    report_wait(ann, post, 12)
+    (tab, phone) = (ann.open_tab("/waits"), ann.open_tab("/waits", browser: "phone"))
+    made = deleted(ann, 12)
+    wait_until(made.expires - 1s)
+    expect offers(tab) == offer_for(12)
+    phone.set_network(:late_request(1500ms), only: "undo/accept")
+    phone.click("Undo")
+
+    wait_until(at("2027-03-01T09:10:05Z"))
+    expect offers(tab).is_empty() and offers(phone).is_empty() and phone.is_visible(too_late)
+    expect_refusal(ann, made, too_late)
+    expect lengths(ann).is_empty()
+  })
+}
+
+test "only the latest deletion is offered, and an earlier offer brings back nothing"
+    with test_tabs {
+  play(() => {
+    (post, ann) = (listed("Post office"), joined("ann"))
+    for minutes in [10, 20, 30] { report_wait(ann, post, minutes) }
+    (tab, phone) = (ann.open_tab("/waits"), ann.open_tab("/waits", browser: "phone"))
+    delete_on(tab, 10)
+    expect becomes_true(5s, () => offers(phone) == offer_for(10))
+    phone.set_network(:late_request(2s), only: "undo/accept")
+    phone.click("Undo")
+    delete_on(tab, 28)
+    expect becomes_true(5s, () => phone.is_visible(not_latest))
+    expect offers(tab) == offer_for(28) and lengths(ann) == [20]
+
+    tab.click("Undo")
+    expect becomes_true(5s, () => offers(phone).is_empty())
+    expect offers(tab).is_empty() and lengths(ann) == [20, 30]
+  })
+}
+
+test "an undo happens once, whatever the network does" with test_tabs {
+  play(() => {
+    (post, ann) = (listed("Post office"), joined("ann"))
+    report_wait(ann, post, 12)
+    (_, tab) = (deleted(ann, 12), ann.open_tab("/waits"))
+    tab.set_network(each(:lost_request(1), :lost_reply(1), :repeat(5s)))
+    tab.click("Undo")
+    scenarios.wait(45s)
+    expect lengths(ann) == [12] and offers(tab).is_empty() and not tab.is_visible(already_back)
+  })
+}
+
+test "at 320 pixels the offer shows whole, even from the end of a long list" with test_tabs {
+  play(() => {
+    name = each(Text("Post office"), "W".repeat(60))
+    (post, ann) = (listed(name), joined("ann"))
+    for minutes in 21..=28 { report_wait(ann, post, minutes) }
+    tab = ann.open_tab("/waits")
+    tab.resize(320, 640)
+    tab.click("Delete {name}, Feb 21, 9:00 AM")
+    tab.click("Delete")
+    expect not tab.overflows_horizontally(css("html, .offer .card, .offer p, .offer button"))
+
+    (bar, box) = (tab.bounding_box(css(".shell > header")), tab.bounding_box(css(".offer")))
+    expect bar.y + bar.height <= box.y and box.y + box.height <= 320.0
+    tab.click("Undo")
+    expect lengths(ann).size == 8
   })
 }

@@ -5,9 +5,11 @@ import locale
 import extra/data_table
 import widgets/dialog
 import ../../src/counters
+import ../../src/undo
 import ../../src/waits { OwnWait }
 import ./layout { Layout }
 import ./pages { Pages }
+import ./undo_offer { UndoOffer }
 import ./wait_forms { WaitEditor }
 import ./wording
 
@@ -23,6 +25,7 @@ const columns = [
 view MyWaits() at "/waits" in Layout {
   live mine = await Server.waits.mine()
   live listed = await Server.counters.list()
+  live offer = await Server.undo.offer()
   live table = data_table.table(@mine, wait => wait.id, columns)
   var editing_id: Text? = none
 
@@ -34,6 +37,7 @@ view MyWaits() at "/waits" in Layout {
     </hgroup>
     <a class="button primary" href="/report"><Icon name={icons.plus}/>"Report a wait"</a>
   </header>
+  <UndoOffer offer={@offer}/>
   <data_table.Table table={@table} label="Your waits" empty="You haven't reported a wait yet.">
     view cell(wait, field) {
       report = wait.report
