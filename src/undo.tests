@@ -338,6 +338,19 @@ test "only the latest deletion is offered, and an earlier offer brings back noth
   })
 }
 
+test "a correction that a deletion closed doesn't reopen when the wait comes back" with test_tabs {
+  play(() => {
+    (post, ann) = (listed("Post office"), joined("ann"))
+    report_wait(ann, post, 12)
+    tab = ann.open_tab("/waits")
+    tab.click("Correct Post office, Feb 12, 9:00 AM")
+    _ = deleted(ann, 12)
+    expect becomes_true(5s, () => offers(tab) == offer_for(12))
+    tab.click("Undo")
+    expect rows(tab, 5).size == 1 and not tab.is_visible("Correct your wait")
+  })
+}
+
 test "an undo happens once, whatever the network does" with test_tabs {
   play(() => {
     (post, ann) = (listed("Post office"), joined("ann"))

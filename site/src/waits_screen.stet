@@ -29,6 +29,13 @@ view MyWaits() at "/waits" in Layout {
   live table = data_table.table(@mine, wait => wait.id, columns)
   var editing_id: Text? = none
 
+  // If another device deletes the wait that's being corrected, an undo mustn't reopen its dialog.
+  task stop_editing {
+    run while @editing_id is some(id) and not @mine.any(wait => wait.id == id)
+
+    @editing_id = none
+  }
+
   <title>"My waits"</title>
   <header>
     <hgroup>
