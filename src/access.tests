@@ -94,6 +94,21 @@ test "nobody else can tell that a member is at the limit, or when a wait was sav
   })
 }
 
+test "nobody else can tell that a member has a deletion to undo" with scenarios {
+  set_time_limit(5m)
+  two_worlds.run(play, worlds => {
+    (post, admin, ann, (bo, _)) =
+      (listed("Post office"), signed_in("admin"), joined("ann"), invited("bo"))
+    _ = worlds.secretly(owner: ann, outsiders: [bo, admin, anonymous()], () => {
+      report = told(post, "09:00", "09:20")
+      ann.send(Server.waits.add(report))
+      ann.post_call(Server.waits.delete(own_waits(ann)[0].id, Seen.of(report)))
+    })
+
+    for outsider in [bo, admin] { try_own_waits(outsider, post) }
+  })
+}
+
 // The tests in this file can't make up arguments for these calls, so their scenes send them.
 fn try_own_waits(member: TestClient, counter_id: Str) {
   (first, second) = (told(counter_id, "09:00", "09:20"), told(counter_id, "09:05", "09:20"))

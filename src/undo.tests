@@ -3,10 +3,12 @@ import tasks
 import test_tabs { BrowserTab, css, open_tab }
 import server/saved_state
 import server/scenarios { TestClient, anonymous, becomes_true, kill, start, stored_rows }
+import ../share/period { Period }
 import ./account { joined, sign_in_by_form, signed_in }
 import ./main { play }
 import ./counters { Details }
 import ./manage { counter_now, listed, retire }
+import ./people { invited }
 import ./report { Report, told }
 import ./timer { started }
 import ./wait { Wait }
@@ -164,6 +166,54 @@ test "an offer that's been used can't undo a later deletion of the same wait" {
     expect_refusal(ann, first, not_latest)
     undo(ann, second)
     expect lengths(ann) == [12]
+  })
+}
+
+// New York's clocks go back at 06:00 UTC. Read afresh, 01:50 to 02:10 would be 80 minutes.
+test "a wait from the repeated hour comes back as it was, even when it's too old to report" {
+  set_time_limit(2m)
+  play(() => {
+    (post, _) = (listed("Post office", zone: "America/New_York"), joined("ann"))
+    wait_until(at("2027-11-07T06:50:00Z"))
+    timing = started(signed_in("ann"), post)
+    scenarios.wait(20m)
+    expect signed_in("ann").send(Server.timer.finish(timing, :served)) == 20
+
+    for (days, counts) in [(0, [1, 1, 1]), (400, [1, 0, 0])] {
+      scenarios.wait(24h * days)
+      (ann, earlier) = (signed_in("ann"), saved_rows())
+      undo(ann, deleted(ann, 20))
+      expect lengths(ann) == [20] and saved_rows() == earlier
+      expect own_waits(ann)[0].report == told(post, "01:50", "02:10", date: "2027-11-07")
+      expect Period.all.map(period => ann.send(Server.curves.one(post, period)).morning.count())
+        == counts
+    }
+  })
+}
+
+test "nobody else is offered a member's deletion, or can undo it" with test_tabs {
+  play(() => {
+    (post, ann, bo) = (listed("Post office"), joined("ann"), joined("bo"))
+    report_wait(ann, post, 12)
+    report_wait(bo, post, 20)
+    anns = deleted(ann, 12)
+    for other in [copy bo, invited("cy", :coordinator).0, signed_in("admin")] {
+      expect offered(other) is none and offers(other.open_tab("/waits")).is_empty()
+      expect_refusal(other, anns, not_latest)
+    }
+
+    expect offered(anonymous()) fails e and e.kind is :signed_out
+    expect undo(anonymous(), anns) fails e and e.kind is :signed_out
+
+    bos = deleted(bo, 20)
+    expect_refusal(bo, anns, not_latest)
+    expect_refusal(ann, bos, not_latest)
+    for (member, minutes) in [(ann, 12), (bo, 20)] {
+      tab = member.open_tab("/waits")
+      expect offers(tab) == offer_for(minutes)
+      tab.click("Undo")
+      expect lengths(member) == [minutes]
+    }
   })
 }
 
