@@ -18,6 +18,7 @@ pub fn State.own_deletion(self, user: User, now: Moment) -> Deletion? {
 }
 
 pub fn State.restore_wait(edit self, tx: saved_state.Tx, id: Str, expires: Moment) {
+  spec counted = @recent_ids(tx.user_id, tx.now)
   Deletion { wait, first_saved, zone, .. } = @offered_deletion(tx, id, expires)
   @check_takes_waits(wait.counter_id)
   if @counter(wait.counter_id).zone != zone {
@@ -32,8 +33,13 @@ pub fn State.restore_wait(edit self, tx: saved_state.Tx, id: Str, expires: Momen
   @check_under_limit(tx)
   @waits.insert(id, wait)
   @reporters.insert(id, tx.user_id)
-  if first_saved is some(saved) { @first_saved.put(id, saved) }
+  if first_saved is some(saved) { @first_saved.put(id, saved) } else { @first_saved.remove(id) }
   @deletions.remove(tx.user_id)
+  spec counts_again = first_saved is some(saved) and tx.now - saved < 24h
+  proof same_ids(
+    @recent_ids(tx.user_id, tx.now),
+    if counts_again { counted + [id] } else { counted },
+  )
 }
 
 // An expired deletion has usually been forgotten, so the caller says when theirs expires. That has
@@ -41,14 +47,14 @@ pub fn State.restore_wait(edit self, tx: saved_state.Tx, id: Str, expires: Momen
 // rows.
 fn State.offered_deletion(self, tx: saved_state.Tx, id: Str, expires: Moment) -> Deletion {
   if tx.now >= expires { fail calls.invalid("It's too late to undo that.") }
-  if @reporters.get(id) == tx.user_id {
-    fail calls.invalid("That wait is already back in your list.")
-  }
-
   if @deletions.get(tx.user_id) is some(latest)
       and latest.wait_id == id
       and latest.expires == expires {
     return latest
+  }
+
+  if @reporters.get(id) == tx.user_id {
+    fail calls.invalid("That wait is already back in your list.")
   }
 
   fail calls.not_found("Only your latest deletion can be undone.")

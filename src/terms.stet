@@ -107,6 +107,10 @@ pub spec fn State.wait_of(self, member_id: Str, id: Str) -> Wait? {
 
 pub spec fn State.timer_of(self, member_id: Str) -> Timer? { @timers.row(member_id) }
 
+pub spec fn State.deletion_of(self, member_id: Str) -> Deletion? { @deletions.row(member_id) }
+
+pub spec fn State.first_saved_at(self, id: Str) -> Moment? { @first_saved.row(id) }
+
 pub spec fn State.is_open(self, counter_id: Str) -> Bool {
   @counters.row(counter_id)?.is_retired == false
 }
@@ -130,4 +134,12 @@ pub spec fn State.keeps_all_waits(self, before: State) -> Bool {
 
 pub spec fn State.keeps_all_timers(self, before: State) -> Bool {
   identical(@timers, before.timers)
+}
+
+pub spec fn State.keeps_other_deletions(self, before: State, member_id: Str) -> Bool {
+  @deletions.differs_only_at(before.deletions, member_id)
+}
+
+pub spec fn State.keeps_all_deletions(self, before: State) -> Bool {
+  identical(@deletions, before.deletions)
 }

@@ -42,7 +42,7 @@ export mutation start(user: User, edit db: State, edit tx: Tx, counter_id: Text)
     db.timer_of(tx.user_id) == state.Timer { counter_id, joined: tx.now.round_down(1m) }
   }
 
-  claim db.keeps_all_waits(old db)
+  claim db.keeps_all_waits(old db) and db.keeps_all_deletions(old db)
 
   if current(user, db) is some(running) {
     fail calls.invalid("You're already timing a wait at {running.counter_name}.")
@@ -71,6 +71,7 @@ export mutation finish(
   }
 
   claim if succeeds { db.timer_of(old tx.user_id) is none }
+  claim db.keeps_all_deletions(old db)
 
   Running { counter_id, joined, .. } = as_seen(user, db, seen)
   if tx.now < joined {
@@ -88,7 +89,7 @@ export mutation finish(
 export mutation discard(user: User, edit db: State, edit tx: Tx, seen: Seen<Running>) {
   claim succeeds == is_up_to_date(old db, user.id, seen)
   claim if succeeds { db.timer_of(tx.user_id) is none }
-  claim db.keeps_all_waits(old db)
+  claim db.keeps_all_waits(old db) and db.keeps_all_deletions(old db)
 
   _ = as_seen(user, db, seen)
   db.stop_timer(tx)

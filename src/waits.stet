@@ -67,7 +67,7 @@ export mutation add(edit db: State, edit tx: Tx, report: Report) {
       and db.has_gained(old db, old tx.user_id, new)
   }
 
-  claim db.keeps_all_timers(old db)
+  claim db.keeps_all_timers(old db) and db.keeps_all_deletions(old db)
 
   wait = report.to_wait(db.counter(report.counter_id).clock(), tx.now)
   db.add_wait(edit tx, wait)
@@ -85,7 +85,7 @@ export mutation correct(edit db: State, edit tx: Tx, id: Text, change: Edit<Repo
   }
 
   claim if succeeds { shown(db, old tx.user_id, id) == result }
-  claim db.keeps_all_timers(old db)
+  claim db.keeps_all_timers(old db) and db.keeps_all_deletions(old db)
 
   saved = db.own_wait(tx, id)
   was = OwnWait(db, id, saved).report
@@ -112,7 +112,11 @@ export mutation delete(edit db: State, edit tx: Tx, id: Text, seen: Seen<Report>
     db.wait_of(old tx.user_id, id) is none and db.keeps_other_waits(old db, id)
   }
 
-  claim db.keeps_all_timers(old db)
+  claim if succeeds {
+    db.deletion_of(old tx.user_id) == deletion(old db, old tx.user_id, id, old tx.now)
+  }
+
+  claim db.keeps_all_timers(old db) and db.keeps_other_deletions(old db, old tx.user_id)
 
   seen.check_unchanged(OwnWait(db, id, db.own_wait(tx, id)).report)
   db.delete_wait(tx, id)
@@ -129,6 +133,12 @@ spec fn shown(db: State, member_id: Str, id: Str) -> Report? {
   wait = try db.wait_of(member_id, id)
   counter = try db.counters.row(wait.counter_id)
   Report(wait, counter.clock())
+}
+
+spec fn deletion(db: State, member_id: Str, id: Text, now: Moment) -> state.Deletion? {
+  wait = try db.wait_of(member_id, id)
+  zone = (try db.counters.row(wait.counter_id)).zone
+  state.Deletion { wait_id: id, wait, first_saved: db.first_saved_at(id), zone, expires: now + 10m }
 }
 
 // Whatever else changes, the wait gets the ending that the member chose.
