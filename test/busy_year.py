@@ -1,6 +1,6 @@
 #!/usr/bin/env python3
-"""Reports a year of waits to the built server, including one of every allowed length, and compares
-the curves that a visitor gets with ones worked out here in exact fractions."""
+"""Reports a year of waits to the built server, including one of every allowed length, deletes one
+and undoes that, and compares a visitor's curves with ones worked out here in exact fractions."""
 import json
 import math
 import os
@@ -95,6 +95,19 @@ def report_all(waits):
         list(pool.map(report, waits))
 
 
+def delete_and_undo():
+    admin = new_client()
+    admin("account/sign_in", email=EMAIL, password=PASSWORD)
+    mine = admin("waits/mine")
+    longest = max(mine, key=lambda own: own["minutes"])
+    began = time.monotonic()
+    admin("waits/delete", id=longest["id"], seen=longest["report"])
+    offer = admin("undo/offer")
+    admin("undo/accept", wait_id=offer["wait_id"], expires=offer["expires"])
+    print(f"Deleting one of {len(mine)} waits and undoing it took {1000 * (time.monotonic() - began):.0f} ms.")
+    assert admin("waits/mine") == mine and admin("undo/offer") is None
+
+
 def check_curves(waits):
     began = time.monotonic()
     [picture] = new_client()("curves/overview")
@@ -115,6 +128,7 @@ try:
     assert server.stdout.readline().startswith(b"ready"), open("server.log").read()
     all_waits = list(year_of_waits())
     report_all(all_waits)
+    delete_and_undo()
     check_curves(all_waits)
 finally:
     server.terminate()
