@@ -80,10 +80,10 @@ All three use exact shares, never rounded ones. The share before minute 0 is 1, 
 - Waits that were saved before there was a limit stay in their curves, and never count toward it.
 
 ### Undoing a deletion
-- "My waits" offers to undo a member's latest deletion, above the list, and names the wait by its counter, date and joining time. The offer lasts 10 minutes by the server's clock, on all of their devices and through a restart. Then the deleted wait is forgotten.
+- "My waits" offers to undo a member's latest deletion, above the list, where it stays in view as they scroll. It names the wait by its counter, date and joining time. The offer lasts 10 minutes by the server's clock, on all of their devices and through a restart. Then the deleted wait is forgotten.
 - Another deletion replaces the offer, and undoing that one doesn't bring the earlier offer back. Corrections and discarded timers get no undo, and leave the offer as it is.
 - An undo puts the wait back with the same counter, times, length and ending, even if it's now too old to report.
 - From the moment that the 10 minutes are up, an undo gets "It's too late to undo that." Before then, one from a screen that's out of date is told that the wait is already back, or that only the latest deletion can be undone.
-- The rules that must always hold outrank an undo. So it's refused while the wait would overlap another of the member's (8), its counter is retired (10) or has been given another time zone (11), or the member is at the daily limit (12). So it is if the server's clock has been set back to before the wait ended (7).
+- The rules that must always hold outrank an undo. So it's refused while the wait would overlap another of the member's (8), its counter is retired (10) or has been given another time zone (11), or the member is at the daily limit (12). It's also refused if the server's clock has been set back to before the wait ended (7).
 - A refusal gives its reason and changes nothing, so the member can try again while the offer lasts.
 - A deleted wait doesn't hold its counter's time zone fixed. The offer still gives the time that the member's list showed.
