@@ -7,7 +7,7 @@ import ./people { invited }
 
 with scenarios
 
-fn named(name: Str, zone: Str = "UTC") -> Details { Details { name, address: "", hours: "", zone } }
+pub fn named(name: Str, zone: Str = "UTC") -> Details { Details { name, address: "", hours: "", zone } }
 
 // Has the admin list a counter, and returns its id.
 pub fn listed(name: Str, zone: Str = "UTC") -> Text {
