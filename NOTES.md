@@ -31,6 +31,7 @@
 17. Ranges, verdicts and a timer's line tell nobody more about other people's waits or timers than the curves do.
 18. A wait that comes back is exactly the one that was deleted, and it comes back only once.
 19. Nobody else is offered a member's deletion, or can undo it.
+20. Nothing is done in a user's name by a page that isn't the app's own, and no such page is sent what's private to them. A page on another port of the same host isn't the app's own. README.md gives the risks that are left in sharing a host name.
 
 ### What a visitor can learn
 Curves stay live, with their 30-day and 90-day views, and this is the accepted limit of rules 3 and 14. Signing in, in any role, shows no more about other people's waits.

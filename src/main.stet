@@ -13,6 +13,7 @@ import server/http
 import server/saved_state
 import ./curves
 import ./disclosure  // so that its proofs are checked
+import ./own_page { OwnPageOnly }
 import ./people
 import ./routes
 import ./state { database }
@@ -52,7 +53,7 @@ fn main() {
           router.public_page("GET /*", page)
           router.health("/healthz", () => true)
         },
-        order: compression.Gzipped(),
+        order: compression.Gzipped(OwnPageOnly()),
       )
     })
   }

@@ -1,10 +1,11 @@
-import server/scenarios { TestClient, anonymous, served_routes, stored_rows }
+import server/scenarios { Reply, TestClient, anonymous, served_routes, stored_rows }
 import ./account { signed_in }
 import ./main { play }
 import ./manage { listed, named }
-import ./people { invited }
+import ./people { id_of, invited }
 import ./report { told }
 import ./waits { own_waits }
+import ./counters
 
 with scenarios
 
@@ -19,17 +20,20 @@ fn on_page(user: TestClient, origin: Str) -> TestClient {
 }
 
 // This is how an open screen asks to be kept up to date.
-fn following_waits(page: TestClient) -> TestClient {
+fn follow_waits(page: TestClient, user_id: Str) -> Reply {
   page
+    .with_header("stet-owner", user_id)
     .with_header("prefer", "wait=0")
     .with_header("stet-stamp", "none")
     .with_header("stet-queries", "%2F_calls%2Fwaits%2Fmine %7B%7D {"0".repeat(32)}")
+    .post("/_calls/live", "")
 }
 
 test "a page on another port can't act as an admin or read their waits, and the app's own can" {
   play(() => {
     (post, (_, eve_id), admin) = (listed("Post office"), invited("eve"), signed_in("admin"))
     admin.send(Server.waits.add(told(post, "08:00", "08:20")))
+    admin_id = id_of(admin, "admin")
     serve_at_nas()
     requests = [
       admin.new_call(Server.people.set_role(eve_id, :admin)),
@@ -44,12 +48,12 @@ test "a page on another port can't act as an admin or read their waits, and the 
       expect other.post(request.path, request.body, :json).status() == 403
     }
 
-    expect following_waits(other).post("/_calls/live", "").status() == 403
+    expect follow_waits(other, admin_id).status() == 403
     expect stored_rows() == rows
 
     own = on_page(admin, own_origin)
     for request in requests { expect own.post(request.path, request.body).status() == 200 }
-    expect following_waits(own).post("/_calls/live", "").contains("Post office")
+    expect follow_waits(own, admin_id).contains("Post office")
     expect own_waits(own).size == 2 and own.send(Server.counters.list()).size == 2
     expect signed_in("eve").send(Server.account.is_admin())
   })
