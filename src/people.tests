@@ -1,6 +1,6 @@
-import test_tabs { open_tab }
+import test_tabs { css, open_tab }
 import server/scenarios { TestClient, anonymous, checkpoint }
-import ./account { mailed_code, signed_in }
+import ./account { joined, mailed_code, signed_in }
 import ./main { play }
 import ./people
 import ./reset
@@ -58,5 +58,61 @@ test "an admin can disable another, even the first, but not themselves" with sce
     ann.send(Server.people.set_disabled(id_of(ann, "admin"), true))
     expect first.send(Server.people.list()) fails e and e.kind is :signed_out
     expect ann.send(Server.people.set_disabled(ann_id, true)) fails e and e.kind is :forbidden
+  })
+}
+
+// ## Invitations from someone who is then disabled or demoted
+
+// Returns the code in the invitation's link.
+fn link_from(sender: TestClient, name: Str, role: Role) -> Text {
+  since = checkpoint()
+  sender.send(Server.people.invite(name, "{name}@example.com", role))
+  mailed_code(name, since)
+}
+
+pub fn link_works(code: Str) -> Bool {
+  anonymous().send(Server.reset.set_password(code, "a-password")) catch e {
+    expect e.kind is :invalid
+    return false
+  }
+
+  true
+}
+
+test "disabling an admin withdraws their open invitations for good, and no others"
+    with scenarios, test_tabs {
+  play(() => {
+    (admin, (bo, bo_id)) = (signed_in("admin"), invited("bo", :admin))
+    (cys_link, dis_link) = (link_from(bo, "cy", :admin), link_from(bo, "di", :member))
+    expect link_works(dis_link)
+    eds_link = link_from(admin, "ed", :member)
+    scenarios.kill()
+    scenarios.start([])
+
+    office = admin.open_tab("/people")
+    office.click("Change bo@example.com")
+    office.click("Disable")
+    expect not link_works(cys_link)
+    expect office.texts(css("tbody td:first-child")) == ["Admin", "bo", "di", "ed"]
+    expect signed_in("di").send(Server.account.my_name()) == "di" and link_works(eds_link)
+
+    admin.send(Server.people.set_disabled(bo_id, false))
+    expect not link_works(cys_link)
+    expect joined("cy").send(Server.account.me())?.is_coordinator == false
+  })
+}
+
+test "demoting an admin withdraws the invitations that they sent last, and promoting them doesn't"
+    with scenarios {
+  play(() => {
+    (admin, (bo, bo_id)) = (signed_in("admin"), invited("bo", :admin))
+    (cys_link, _) = (link_from(bo, "cy", :admin), link_from(bo, "di", :member))
+    dis_newer_link = link_from(admin, "di", :member)
+    admin.send(Server.people.set_role(bo_id, :coordinator))
+    expect not link_works(cys_link) and link_works(dis_newer_link)
+
+    eds_link = link_from(bo, "ed", :member)
+    admin.send(Server.people.set_role(bo_id, :admin))
+    expect link_works(eds_link) and not link_works(cys_link)
   })
 }
