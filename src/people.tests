@@ -1,3 +1,4 @@
+import tasks
 import test_tabs { css, open_tab }
 import server/scenarios { TestClient, anonymous, checkpoint }
 import ./account { joined, mailed_code, signed_in }
@@ -114,5 +115,100 @@ test "demoting an admin withdraws the invitations that they sent last, and promo
     eds_link = link_from(bo, "ed", :member)
     admin.send(Server.people.set_role(bo_id, :admin))
     expect link_works(eds_link) and not link_works(cys_link)
+  })
+}
+
+// ## Against a plain list
+
+type Sender = bo | cy
+type Guest = di | ed
+
+type Step =
+  | invite(Sender, Guest, Role)
+  | accept(Guest)
+  | withdraw(Guest)
+  | give_role(Sender, Role)
+  | disable(Sender)
+  | enable(Sender)
+  | restart
+
+type Steps = List<Step> where it.size <= 12
+
+data OpenInvitation { sender: Sender, guest: Guest, link: Text }
+
+fn check_against_model(steps: [Step]) {
+  admin = signed_in("admin")
+  var senders = Sender.all.map(sender => invited(sender.name, :admin))
+  var roles = [Role.admin, Role.admin]
+  var open = List<OpenInvitation>(), accepted = List<Guest>(), all_links = List<Text>()
+  for step in steps {
+    match step {
+      :invite(sender, guest, role) => {
+        link = link_from(senders[Int(sender)].0, guest.name, role) catch _ { continue }
+        open.retain(it => it.guest != guest)
+        open.push(OpenInvitation { sender, guest, link })
+        all_links.push(link)
+      }
+      :accept(guest) => if open.find_where(it => it.guest == guest) is some(at) {
+        expect link_works(open.remove(at).link)
+        accepted.push(guest)
+      }
+      :withdraw(guest) => if open.find_where(it => it.guest == guest) is some(at) {
+        admin.send(Server.people.withdraw(id_of(admin, open.remove(at).guest.name)))
+      }
+      :give_role(sender, role) => {
+        admin.send(Server.people.set_role(senders[Int(sender)].1, role))
+        if Int(role) < Int(roles[Int(sender)]) { open.retain(it => it.sender != sender) }
+        roles[Int(sender)] = role
+      }
+      :disable(sender) => {
+        admin.send(Server.people.set_disabled(senders[Int(sender)].1, true))
+        open.retain(it => it.sender != sender)
+      }
+      :enable(sender) => {
+        admin.send(Server.people.set_disabled(senders[Int(sender)].1, false))
+        senders[Int(sender)].0 = signed_in(sender.name)
+      }
+      :restart => {
+        scenarios.kill()
+        scenarios.start([])
+      }
+    }
+
+    everyone = admin.send(Server.people.list())
+    expect everyone.filter(it => it.is_invited).map(it => copy it.name).sorted()
+      == open.map(it => Text(it.guest.name)).sorted()
+    expect everyone.count(it => not it.is_invited) == 3 + accepted.size
+  }
+
+  for link in all_links { expect link_works(link) == open.any(it => it.link == link) }
+}
+
+test "a link works just while it's the newest, and its sender hasn't been disabled or demoted" (
+  steps: Steps,
+) with scenarios {
+  set_time_limit(2m)
+  opening: List<Step> = [:invite(:bo, :di, :admin), :invite(:cy, :ed, :member)]
+  play(() => check_against_model(opening + steps))
+}
+
+test "an invitation that's sent as its sender is removed doesn't outlast them" with scenarios {
+  play(() => {
+    (admin, (bo, bo_id)) = (signed_in("admin"), invited("bo", :admin))
+    removal = each(
+      admin.new_call(Server.people.set_disabled(bo_id, true)),
+      admin.new_call(Server.people.set_role(bo_id, :coordinator)),
+    )
+
+    remover = each(0..4)
+    _ = tasks.map_index(4, i => {
+      if i == remover {
+        removal.send()
+      } else {
+        bo.post_call(Server.people.invite("cy", "cy{i}@example.com", :admin))
+      }
+    })
+
+    expect admin.send(Server.people.list()).size == 2
   })
 }
