@@ -2,7 +2,7 @@ import tasks
 import test_tabs { css, open_tab }
 import server/scenarios { TestClient, anonymous, checkpoint }
 import ./account { joined, mailed_code, signed_in }
-import ./main { play }
+import ./main { play, play_after_upgrade }
 import ./people
 import ./reset
 import ./roles { Role }
@@ -71,7 +71,7 @@ fn link_from(sender: TestClient, name: Str, role: Role) -> Text {
   mailed_code(name, since)
 }
 
-pub fn link_works(code: Str) -> Bool {
+fn link_works(code: Str) -> Bool {
   anonymous().send(Server.reset.set_password(code, "a-password")) catch e {
     expect e.kind is :invalid
     return false
@@ -115,6 +115,28 @@ test "demoting an admin withdraws the invitations that they sent last, and promo
     eds_link = link_from(bo, "ed", :member)
     admin.send(Server.people.set_role(bo_id, :admin))
     expect link_works(eds_link) and not link_works(cys_link)
+  })
+}
+
+test "an invitation is withdrawn even if its guest has since been promoted or disabled"
+    with scenarios {
+  play(() => {
+    (admin, (bo, bo_id)) = (signed_in("admin"), invited("bo", :coordinator))
+    links = [link_from(bo, "cy", :member), link_from(bo, "di", :member)]
+    admin.send(Server.people.set_role(id_of(admin, "cy"), :admin))
+    admin.send(Server.people.set_disabled(id_of(admin, "di"), true))
+    admin.send(Server.people.set_role(bo_id, :member))
+    expect admin.send(Server.people.list()).size == 2
+    for link in links { expect not link_works(link) }
+  })
+}
+
+test "an invitation from before senders were recorded stays" with scenarios {
+  play_after_upgrade(() => {
+    admin = signed_in("admin")
+    admin.send(Server.people.set_disabled(id_of(admin, "bo"), true))
+    expect link_works("d6d73145832943d749921c89b21bc99n")
+    expect signed_in("cy").send(Server.account.is_admin())
   })
 }
 

@@ -76,6 +76,10 @@ pub type State {
 
   // By member id.
   deletions: store.Table<Text, Deletion, store.InMemory, DeletionIndexes> = store.Table(),
+
+  // Who last invited each member, by the member's id. Invitations from before this was recorded
+  // have no row here.
+  pub inviters: store.Table<Text, Text> = store.Table(),
 }
 
 pub State is store.Tables
@@ -100,11 +104,17 @@ pub State is saved_state.Stored {
   // This runs after every change, whichever mutation, job or sign-up made it. If a rule is broken,
   // nothing is saved.
   fn rules(before: State, after: State, edit tx: saved_state.Tx) {
-    State { names, counters, waits, reporters, timers, first_saved, deletions } = after
+    State { names, counters, waits, reporters, timers, first_saved, deletions, inviters } = after
     is_coordinator = tx.role >= Role.coordinator.rank()
 
     only_own_name = names.all_changes(before.names, (member_id, _, _) => member_id == tx.user_id)
     tx.guard_rule("only a coordinator can set someone else's name", only_own_name or is_coordinator)
+
+    only_own_invitations = inviters.all_changes(before.inviters, (_, _, inviter) => {
+      is_coordinator and (inviter is none or inviter == tx.user_id)
+    })
+
+    tx.guard_rule("an invitation belongs to the coordinator who sent it", only_own_invitations)
 
     may_change_counters = counters.all_changes(before.counters, (_, _, _) => is_coordinator)
     kept_coordinators =

@@ -57,6 +57,13 @@ test "only a coordinator can set someone else's name" {
     == "only a coordinator can set someone else's name"
 }
 
+test "an invitation belongs to the coordinator who sent it" {
+  expect broken_rule("bo", :coordinator, db => db.inviters.put("cy", "bo")) is none
+  (user_id, role) = each(("ann", Role.admin), ("bo", Role.member))
+  expect broken_rule(user_id, role, db => db.inviters.put("cy", "bo"))
+    == "an invitation belongs to the coordinator who sent it"
+}
+
 test "only a coordinator can list or change a counter" {
   (id, bank) = (each("post", "new"), Counter { ..post_office, name: "Bank" })
   expect broken_rule("cy", :coordinator, db => db.counters.put(id, bank)) is none

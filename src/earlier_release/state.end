@@ -1,0 +1,2 @@
+
+3011725152 13275 23 2 4848
