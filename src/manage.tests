@@ -19,6 +19,10 @@ pub fn counter_now(id: Str) -> Counter {
   all.first_where(counter => counter.id == id) else panic("it isn't listed")
 }
 
+pub fn edit_counter(id: Str, details: Details) {
+  _ = signed_in("admin").send(Server.manage.update(id, Edit.of(counter_now(id).details, details)))
+}
+
 pub fn retire(id: Str) {
   signed_in("admin").send(Server.manage.set_retired(Seen.of(counter_now(id)), true))
 }

@@ -5,7 +5,7 @@ import server/scenarios { TestClient, anonymous, becomes_true, kill, wait }
 import ../share/kaplan_meier { many }
 import ./account { joined }
 import ./main { play }
-import ./manage { listed, retire }
+import ./manage { edit_counter, listed, named, retire }
 import ./report { told }
 import ./summaries { report_waits }
 import ./waits { own_waits }
@@ -109,6 +109,34 @@ test "a timer that was forgotten, or whose counter is retired, can only be disca
     expect ann.send(Server.timer.finish(seen, :served)) fails e and e.message.contains("12 hours")
     ann.send(Server.timer.discard(seen))
     expect started(ann, post) fails e and e.message.contains("retired")
+  })
+}
+
+// ## A counter that's edited while someone is in its line
+
+test "the first press works after the counter is renamed, whichever name shows" with test_tabs {
+  play(() => {
+    (button, saved) = each(
+      ("It's my turn", some((21, Outcome.served))),
+      ("I'm giving up", some((21, Outcome.gave_up))),
+      ("Discard", none),
+    )
+    (post, ann, shown) = (listed("Post ofice"), joined("ann"), each("Post office", "Post ofice"))
+    tab = ann.open_tab("/counters/{post}")
+    wait(10s)
+    tab.click("I'm in line now")
+    if shown == "Post ofice" { tab.set_network(:offline) }
+    wait(50s)
+    edit_counter(post, named("Post office"))
+    wait(20m + 30s)
+    expect tab.is_visible("In line at {shown} since 9:00 AM")
+
+    tab.click(button)
+    if button == "Discard" { tab.click("Discard it") }
+    tab.set_network(:ok)
+    expect becomes_true(20s, () => tab.count(css(".elapsed")) == 0)
+    waits = own_waits(ann).map(own => (own.minutes, own.report.outcome))
+    expect waits.size <= 1 and waits.first() == saved
   })
 }
 
