@@ -110,14 +110,10 @@ spec fn timed(db: State, member_id: Str, now: Moment, outcome: Outcome) -> Wait?
   Wait { counter_id, joined, minutes: (now - joined) / 1m, outcome }
 }
 
-// Whether the member has a timer, and it's the one that their screen showed.
+// Whether the member has a timer, and it's the one that their screen showed. What the screen said
+// about its counter doesn't come into it.
 spec fn is_up_to_date(db: State, member_id: Str, seen: Seen<Running>) -> Bool {
-  state.Timer { counter_id, joined } = db.timer_of(member_id) else return false
-  counter = db.counters.row(counter_id) else return false
-  seen.check_unchanged(Running {
-    counter_id,
-    counter_name: counter.name,
-    zone: counter.zone,
-    joined,
-  }) succeeds
+  timer = db.timer_of(member_id) else return false
+  db.counters.has(timer.counter_id)
+    and (timer.counter_id, timer.joined) == (seen.value.counter_id, seen.value.joined)
 }

@@ -10,6 +10,7 @@ import ./report { told }
 import ./summaries { report_waits }
 import ./waits { own_waits }
 import ./curves
+import ./counters
 
 with scenarios
 
@@ -137,6 +138,30 @@ test "the first press works after the counter is renamed, whichever name shows" 
     expect becomes_true(20s, () => tab.count(css(".elapsed")) == 0)
     waits = own_waits(ann).map(own => (own.minutes, own.report.outcome))
     expect waits.size <= 1 and waits.first() == saved
+  })
+}
+
+// The page has a check of its own, which the claims don't cover.
+test "no edit to a counter stops its timer's buttons, even while Discard is asking" with test_tabs {
+  play(() => {
+    (post, ann, was) = (listed("Post office"), joined("ann"), named("Post office"))
+    (_, tab) = (started(ann, post), ann.open_tab("/waits"))
+    is_discarding = each(false, true)
+    if is_discarding { tab.click("Discard") }
+    edit_counter(
+      post,
+      each(
+        counters.Details { ..was, name: "Mail" },
+        counters.Details { ..was, address: "1 Main Street" },
+        counters.Details { ..was, hours: "9 to 5" },
+        counters.Details { ..was, zone: "Asia/Tokyo" },
+      ),
+    )
+
+    wait(5m)
+    tab.click(if is_discarding { "Discard it" } else { "It's my turn" })
+    expect ann.send(Server.timer.current()) is none
+    expect own_waits(ann).map(own => own.minutes) == if is_discarding { [] } else { [5] }
   })
 }
 
