@@ -33,6 +33,7 @@
 19. Nobody else is offered a member's deletion, or can undo it.
 20. Nothing is done in a user's name by a page that isn't the app's own, and no such page is sent what's private to them. A page on another port of the same host isn't the app's own. README.md gives the risks that are left in sharing a host name.
 21. Nobody gains an account or a role by an invitation whose sender has since been disabled or demoted, unless it was sent before senders were recorded.
+22. A screen that shows an older timer can't stop a newer one.
 
 ### What a visitor can learn
 Curves stay live, with their 30-day and 90-day views, and this is the accepted limit of rules 3 and 14. Signing in, in any role, shows no more about other people's waits.
@@ -62,6 +63,7 @@ Curves stay live, with their 30-day and 90-day views, and this is the accepted l
 - An invitation belongs to whoever sent it last, even if someone else then changes its role. Disabling them, or lowering their role at all, withdraws each one that hasn't been accepted: it leaves "People", its link is refused and its address is free. Restoring them doesn't bring it back.
 - An invitation from before senders were recorded belongs to nobody until it's sent again, so it can only be withdrawn by hand.
 - A member has one timer at most, and it counts only once it's finished. One that has run for 12 hours, whose counter has been retired, or that overlaps a wait that they've reported there, can only be discarded.
+- No edit to a counter's name, address, hours or zone stops a member from finishing or discarding their timer, even from a screen that hasn't shown it.
 - A timer ends when the server hears of it. If a member has no connection it runs on, and they can correct the wait afterward.
 
 ### Ranges, verdicts and how much longer

@@ -98,7 +98,14 @@ export mutation discard(user: User, edit db: State, edit tx: Tx, seen: Seen<Runn
 // Another device may have stopped the timer that this one shows, and even started a new one.
 fn as_seen(user: User, db: State, seen: Seen<Running>) -> Running {
   running = current(user, db) else fail calls.invalid("That timer has already been stopped.")
-  seen.check_unchanged(running)
+
+  // The counter may have been edited since, which doesn't make this another timer.
+  seen.check_unchanged(Running {
+    ..running,
+    counter_name: seen.value.counter_name,
+    zone: seen.value.zone,
+  })
+
   running
 }
 

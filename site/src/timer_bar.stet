@@ -27,7 +27,8 @@ pub view TimerBar() {
 }
 
 view RunningTimer(running: Running) {
-  live decision = calls.deciding_on(running)
+  // `calls.deciding_on` would stop the first press after the counter was edited.
+  live seen = Seen.of(running)
   var now = Clock.now()
 
   // The device's clock may be a little behind the server's.
@@ -50,13 +51,13 @@ view RunningTimer(running: Running) {
       <HowMuchLonger counter_id={running.counter_id} elapsed={@minutes}/>
     </div>
     <div class="row">
-      <button class="ending" on.click={await finish(@decision.seen, :served)}>
+      <button class="ending" on.click={await finish(@seen, :served)}>
         "It's my turn"
       </button>
-      <button class="ending" on.click={await finish(@decision.seen, :gave_up)}>
+      <button class="ending" on.click={await finish(@seen, :gave_up)}>
         "I'm giving up"
       </button>
-      <button class="ghost" on.click={await discard(@decision.seen)}>"Discard"</button>
+      <button class="ghost" on.click={await discard(@seen)}>"Discard"</button>
     </div>
   </aside>
 }
