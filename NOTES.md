@@ -33,7 +33,7 @@
 19. Nobody else is offered a member's deletion, or can undo it.
 20. Nothing is done in a user's name by a page that isn't the app's own, and no such page is sent what's private to them. A page on another port of the same host isn't the app's own. README.md gives the risks that are left in sharing a host name.
 21. Nobody gains an account or a role by an invitation whose sender has since been disabled or demoted, unless it was sent before senders were recorded.
-22. A screen that shows an older timer can't stop a newer one.
+22. A screen that shows an older timer can't stop a newer one. A timer is just a counter and a joining minute, so one that's restarted at the same counter within that minute is the same timer.
 
 ### What a visitor can learn
 Curves stay live, with their 30-day and 90-day views, and this is the accepted limit of rules 3 and 14. Signing in, in any role, shows no more about other people's waits.

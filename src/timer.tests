@@ -3,8 +3,8 @@ import test_tabs { BrowserTab, css, open_tab }
 import time
 import server/scenarios { TestClient, anonymous, becomes_true, kill, wait }
 import ../share/kaplan_meier { many }
-import ./account { joined }
-import ./main { play }
+import ./account { joined, signed_in }
+import ./main { play, play_after_upgrade }
 import ./manage { edit_counter, listed, named, retire }
 import ./report { told }
 import ./summaries { report_waits }
@@ -67,6 +67,17 @@ test "a timer lasts through a restart, and two devices can't both finish it" {
   })
 }
 
+test "a timer lasts through an upgrade" {
+  play_after_upgrade(() => {
+    ann = signed_in("ann")
+    running = ann.send(Server.timer.current()) else panic("it was left running")
+
+    // A scene numbers its calls from the start, and the saved files remember Ann's first few.
+    fresh_call = ann.with_header("idempotency-key", "the-first-call-after-the-upgrade")
+    expect fresh_call.send(Server.timer.finish(Seen.of(running), :served)) == 10
+  })
+}
+
 test "a wait that's timed and reported at once is counted once" {
   play(() => {
     (post, ann) = (listed("Post office"), joined("ann"))
@@ -97,6 +108,25 @@ test "a screen that's out of date can't replace or stop a newer timer" {
       and e.message == "You're already timing a wait at Post office."
     expect ann.send(Server.timer.finish(first, :served)) fails e and e.code == "changed_elsewhere"
     expect ann.send(Server.timer.discard(first)) fails e and e.code == "changed_elsewhere"
+  })
+}
+
+test "a press on a screen that shows an older timer leaves the newer one running" with test_tabs {
+  play(() => {
+    (post, bank, ann) = (listed("Post office"), listed("Bank"), joined("ann"))
+    (first, tab) = (started(ann, post), ann.open_tab("/waits"))
+    (pause, counter_id) = each((5m, copy post), (0m, copy bank))
+    tab.set_network(:offline)
+    ann.send(Server.timer.discard(first))
+    wait(pause)
+    newer = started(ann, counter_id)
+
+    button = each("It's my turn", "Discard")
+    tab.click(button)
+    if button == "Discard" { tab.click("Discard it") }
+    tab.set_network(:ok)
+    wait(20s)
+    expect ann.send(Server.timer.current()) == newer.value and own_waits(ann).is_empty()
   })
 }
 
