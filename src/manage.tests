@@ -1,13 +1,19 @@
 import tasks
-import test_tabs { css, open_blank_tab }
+import test_tabs { css, open_blank_tab, role }
 import server/scenarios { anonymous }
 import ./account { joined, sign_in_by_form, signed_in }
-import ./main { play }
+import ./main { play, play_after_upgrade }
 import ./people { invited }
+import ./report { told }
+import ./timer { started }
+import ./waits { own_waits }
+import ./curves
 
 with scenarios
 
-pub fn named(name: Str, zone: Str = "UTC") -> Details { Details { name, address: "", hours: "", zone } }
+pub fn named(name: Str, zone: Str = "UTC") -> Details {
+  Details { name, address: "", hours: "", zone }
+}
 
 // Has the admin list a counter, and returns its id.
 pub fn listed(name: Str, zone: Str = "UTC") -> Text {
@@ -208,4 +214,65 @@ test "a second counter is accepted just when its name has other words" (
 test "a name has to show something" (gap: Gap, unseen: Unseen) {
   name: Text = "{unseen.text}{gap.text}{unseen.text}"
   expect state.CounterName.of(name) is none or not accepts([name])
+}
+
+// ## Time zones
+
+const zone_field = "Time zone of its clock"
+
+test "typing EST suggests nothing, and typing the city suggests New York" with test_tabs {
+  play(() => {
+    tab = signed_in("admin").open_tab("/manage")
+    tab.click("List a counter")
+    tab.type(zone_field, "EST")
+    expect tab.texts(role(:option)).is_empty() and tab.is_visible("Try the nearest large city.")
+    for typed in ["york", "new york"] {
+      tab.type(zone_field, typed)
+      expect tab.texts(role(:option)) == ["America/New_York"]
+    }
+  })
+}
+
+test "a counter can't be given a fixed offset, so New York's 12:30 in March is an afternoon" {
+  play(() => {
+    post = listed("Post office", zone: "UTC")
+    for zone in ["EST", "MST", "Etc/GMT+5"] {
+      expect listed("Bank", zone: zone) fails e and e.message == "Choose a time zone from the list."
+      expect edit_counter(post, named("Post office", zone)) fails e
+        and e.message == "Choose a time zone from the list."
+    }
+
+    bank = listed("Bank", zone: "America/New_York")
+    scenarios.wait(24h * 20 + 7h + 30m)
+    ann = joined("ann")
+    seen = started(ann, bank)
+    scenarios.wait(20m)
+    _ = ann.send(Server.timer.finish(seen, :served))
+    expect own_waits(ann)[0].report == told(bank, "12:30", "12:50", date: "2027-03-21")
+    picture = ann.send(Server.curves.one(bank, :all_time))
+    expect (picture.morning.count(), picture.afternoon.count()) == (0, 1)
+  })
+}
+
+// The release that saved this counter gave these times and shares.
+test "a counter that's already in EST keeps it, and works as before" with test_tabs {
+  play_after_upgrade(() => {
+    scenarios.wait(48h)  // so that the saved files forget the calls that made them
+    (ann, picture) = (signed_in("ann"), copy anonymous().send(Server.curves.overview())[0])
+    post = picture.counter.id
+    expect own_waits(ann).map(own => copy own.report)
+      == [told(post, "11:30", "11:50", date: "2026-07-01")]
+    expect picture.morning.shares == List.filled(20, 1000000) + [0]
+      and picture.morning.typical == 20
+    expect picture.afternoon.count() == 0
+    ann.send(Server.waits.add(told(post, "09:00", "09:20")))
+
+    tab = signed_in("admin").open_tab("/manage")
+    tab.click("Edit Post office")
+    tab.type("Name", "Mail")
+    tab.type("Opening hours (optional)", "9 to 5")
+    tab.click("Save")
+    retire(post)
+    expect counter_now(post).details == Details { ..named("Mail", "EST"), hours: "9 to 5" }
+  })
 }
