@@ -27,7 +27,7 @@ pub view TimerBar() {
 }
 
 view RunningTimer(running: Running) {
-  // `calls.deciding_on` would stop the first press after the counter was edited.
+  // allow(unchecked-edit): an edit to the counter mustn't stop the member's first press.
   live seen = Seen.of(running)
   var now = Clock.now()
 
@@ -51,12 +51,8 @@ view RunningTimer(running: Running) {
       <HowMuchLonger counter_id={running.counter_id} elapsed={@minutes}/>
     </div>
     <div class="row">
-      <button class="ending" on.click={await finish(@seen, :served)}>
-        "It's my turn"
-      </button>
-      <button class="ending" on.click={await finish(@seen, :gave_up)}>
-        "I'm giving up"
-      </button>
+      <button class="ending" on.click={await finish(@seen, :served)}>"It's my turn"</button>
+      <button class="ending" on.click={await finish(@seen, :gave_up)}>"I'm giving up"</button>
       <button class="ghost" on.click={await discard(@seen)}>"Discard"</button>
     </div>
   </aside>
