@@ -254,6 +254,19 @@ test "a counter can't be given a fixed offset, so New York's 12:30 in March is a
   })
 }
 
+test "just UTC and the names with a slash, outside Etc/, are offered and accepted" {
+  play(() => {
+    offered = signed_in("admin").send(Server.manage.zone_names())
+    for zone in tzdata.names() {
+      (area, place) = zone.cut('/')
+      is_right = zone == "UTC" or (place is not none and area != "Etc")
+      var db = state.empty_state()
+      save(edit db, "post", named("Post office", zone), false) catch _ {}
+      expect offered.has(zone) == is_right and db.counters.has("post") == is_right
+    }
+  })
+}
+
 // The release that saved this counter gave these times and shares.
 test "a counter that's already in EST keeps it, and works as before" with test_tabs {
   play_after_upgrade(() => {

@@ -46,6 +46,11 @@ pub fn Counter.clock(self) -> Zone {
   tzdata.load(@zone) else panic("a zone's name is checked before it's saved")
 }
 
+// A name such as "EST" or "Etc/GMT+5" may have no summer time, where the counter's wall clock does.
+pub fn is_offered_zone(name: Str) -> Bool {
+  name == "UTC" or (name.has('/') and not name.starts_with("Etc/"))
+}
+
 // A wait that hasn't ended yet.
 pub data Timer { counter_id: Text, joined: Moment }
 
@@ -133,6 +138,11 @@ pub State is saved_state.Stored {
     )
     kept_known_zones = tx.keeps_rule("a counter's time zone is a known one", zones_exist)
     proved require kept_known_zones
+
+    // A counter that was given another by an earlier release keeps it.
+    are_offered = counters.all_new_values(before.counters, counter => counter.zone, is_offered_zone)
+    kept_offered = tx.keeps_rule("a counter is only given a time zone that's offered", are_offered)
+    proved require kept_offered
 
     zones_stay = counters.all_changes(before.counters, (id, was, counter) => {
       was is none or was?.zone == counter?.zone or waits.count_by(it => it.counter, id) == 0

@@ -81,6 +81,12 @@ test "a counter's time zone is a known one" {
     == "a counter's time zone is a known one"
 }
 
+test "a counter is only given a time zone that's offered" {
+  fixed = Counter { ..post_office, zone: each("EST", "Etc/GMT+5") }
+  expect broken_rule("cy", :admin, db => db.counters.put(each("old", "new"), fixed))
+    == "a counter is only given a time zone that's offered"
+}
+
 test "a counter that has waits keeps its time zone" {
   moved = Counter { ..post_office, zone: "Asia/Tokyo" }
   expect broken_rule("cy", :admin, db => db.counters.put("old", moved)) is none
