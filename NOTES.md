@@ -58,6 +58,8 @@ Curves stay live, with their 30-day and 90-day views, and this is the accepted l
 - A wait lasts less than 12 hours, and can be reported for up to 365 days. After that its member can still delete it, or correct how it ended.
 - A retired counter keeps its curves, and its waits can still be corrected or deleted.
 - No two counters have the same name, whatever its case, its invisible characters or the spaces between its words.
+- A counter can only be given "UTC", or a zone whose name has a slash and doesn't begin with "Etc/". Any other is refused with "Choose a time zone from the list." A counter that already has another keeps it, through any edit to the rest, but can't go back to it once it's changed.
+- The list of zones matches what's typed from the start of a word, which is after any "/", "_" or "-". A new counter starts in the device's zone, or blank if that one isn't offered.
 - Coordinators see accounts as they're made.
 - A disabled member's waits still count.
 - An invitation belongs to whoever sent it last, even if someone else then changes its role. Disabling them, or lowering their role at all, withdraws each one that hasn't been accepted: it leaves "People", its link is refused and its address is free. Restoring them doesn't bring it back.

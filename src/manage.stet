@@ -6,7 +6,7 @@ import server/backend { Staff, Tx }
 import ./counters { Counter, Details }
 import ./state { State }
 
-export query zone_names(_: Staff) -> List<Text> { tzdata.names() }
+export query zone_names(_: Staff) -> List<Text> { tzdata.names().filter(state.is_offered_zone) }
 
 export mutation add(_: Staff, edit db: State, edit tx: Tx, details: Details) -> Text {
   id = tx.new_id()
@@ -53,11 +53,13 @@ fn visible_words(name: Str) -> Text {
 }
 
 fn check_zone(db: State, id: Str, zone: Str) {
-  if tzdata.load(zone) is none {
+  saved_zone = db.counters.get(id)?.zone
+  if saved_zone == zone { return }  // It may be one that's no longer offered.
+  if tzdata.load(zone) is none or not state.is_offered_zone(zone) {
     fail calls.invalid("Choose a time zone from the list.", field: "zone")
   }
 
-  if db.counters.get(id) is some(saved) and saved.zone != zone and db.has_waits(id) {
+  if saved_zone is not none and db.has_waits(id) {
     fail calls.invalid("This counter has waits, so its time zone can't change.", field: "zone")
   }
 }

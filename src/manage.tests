@@ -77,7 +77,7 @@ test "a name that's taken and an unknown zone are explained" with test_tabs {
   })
 }
 
-test "Enter keeps the zone Iran, though Europe/Tirane has those letters too" with test_tabs {
+test "Enter doesn't turn Iran into Europe/Tirane, which has those letters too" with test_tabs {
   play(() => {
     tab = signed_in("admin").open_tab("/manage")
     tab.click("List a counter")
@@ -89,7 +89,7 @@ test "Enter keeps the zone Iran, though Europe/Tirane has those letters too" wit
 
 test "Enter picks the zone whose whole name was typed, whichever others match" with test_tabs {
   set_time_limit(2m)
-  names = tzdata.names()
+  names = tzdata.names().filter(state.is_offered_zone)
   lowered = names.map(name => name.lower_ascii())
   play(() => {
     tab = signed_in("admin").open_tab("/manage")
@@ -230,6 +230,18 @@ test "typing EST suggests nothing, and typing the city suggests New York" with t
       tab.type(zone_field, typed)
       expect tab.texts(role(:option)) == ["America/New_York"]
     }
+  })
+}
+
+test "a new counter doesn't start in the device's zone if that isn't offered" with test_tabs {
+  play(() => {
+    tab = open_blank_tab()
+    tab.set_time_zone("Etc/GMT+5")
+    tab.visit("/sign-in")
+    sign_in_by_form(tab, "admin", "a-password")
+    tab.click("Manage")
+    tab.click("List a counter")
+    expect tab.value(zone_field) == ""
   })
 }
 

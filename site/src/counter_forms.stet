@@ -10,7 +10,8 @@ import ./layout { Field }
 
 pub view NewCounterDialog(zones: List<Text>, on.close) {
   live own_zone = locale.zone_name() else "UTC"
-  var draft = Draft<Details>.blank().preset((edit new) => new.zone.set(@own_zone))
+  live first_zone = if zones.has(@own_zone) { @own_zone } else { "" }
+  var draft = Draft<Details>.blank().preset((edit new) => new.zone.set(@first_zone))
 
   <dialog.Dialog aria-label="New counter" on.close={on.close()}>
     <form
@@ -55,7 +56,7 @@ pub view CounterEditor(counter: Counter, zones: List<Text>, on.close) {
 
 view CounterFields(edit counter: Draft<Details>, zones: List<Text>) {
   live typed_zone = @counter.zone.text()
-  live matches = matching(zones, @typed_zone.replace(" ", "_"))
+  live matches = matching(zones, @typed_zone.trim().replace(" ", "_"))
 
   <Field label="Name" value={edit @counter.name} placeholder="Post office" required/>
   <Field label="Address (optional)" value={edit @counter.address}/>
@@ -81,6 +82,10 @@ view CounterFields(edit counter: Draft<Details>, zones: List<Text>) {
 
 // Enter picks the first, so a zone whose whole name was typed goes there.
 fn matching(zones: [Text], typed: Str) -> List<Text> {
-  found = zones.filter(zone => text_search.contains(zone, typed))
+  found = zones.filter(zone => has_word_starting(zone, typed))
   found.sorted_by(zone => not text_search.equals_no_case(zone, typed))
+}
+
+fn has_word_starting(zone: Str, typed: Str) -> Bool {
+  ["/", "_", "-"].any(gap => text_search.contains("/{zone}", "{gap}{typed}"))
 }

@@ -1,7 +1,7 @@
 import tzdata
 
 test "a zone is suggested just when what's typed begins at the start of one of its words" {
-  zones = tzdata.names()
+  zones = tzdata.names().filter(zone => zone.has('/'))
   for source in ["America/Creston", "America/Port-au-Prince", "America/North_Dakota/New_Salem"] {
     for from in 0..source.size {
       for to in (from + 1)..=source.size {
