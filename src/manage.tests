@@ -1,5 +1,5 @@
 import tasks
-import test_tabs { css, open_blank_tab, role }
+import test_tabs { css, open_blank_tab, open_tab, role }
 import server/scenarios { anonymous }
 import ./account { joined, sign_in_by_form, signed_in }
 import ./main { play, play_after_upgrade }
@@ -214,6 +214,21 @@ test "a second counter is accepted just when its name has other words" (
 test "a name has to show something" (gap: Gap, unseen: Unseen) {
   name: Text = "{unseen.text}{gap.text}{unseen.text}"
   expect state.CounterName.of(name) is none or not accepts([name])
+}
+
+test "a counter is found by its name and address as they're shown" with test_tabs {
+  play(() => {
+    details = Details { ..named("Post  office"), address: "1\u{a0}Ma\u{200b}in Street" }
+    _ = signed_in("admin").send(Server.manage.add(details))
+    tab = open_tab("/")
+    for search in ["Post office", "post   office", "1 main street"] {
+      tab.type("Find a counter", search)
+      expect tab.count(css("article")) == 1
+    }
+
+    tab.type("Find a counter", "Postoffice")
+    expect tab.count(css("article")) == 0 and tab.is_visible("No counter matches “Postoffice”.")
+  })
 }
 
 // ## Time zones
