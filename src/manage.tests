@@ -2,7 +2,8 @@ import tasks
 import test_tabs { css, open_blank_tab, open_tab, role }
 import server/scenarios { anonymous }
 import ./account { joined, sign_in_by_form, signed_in }
-import ./main { play, play_after_upgrade }
+import ./earlier_release { play_after_upgrade }
+import ./main { play }
 import ./people { invited }
 import ./report { told }
 import ./timer { started }

@@ -2,7 +2,8 @@ import tasks
 import test_tabs { css, open_tab }
 import server/scenarios { TestClient, anonymous, checkpoint }
 import ./account { joined, mailed_code, signed_in }
-import ./main { play, play_after_upgrade }
+import ./earlier_release { play_after_upgrade }
+import ./main { play }
 import ./people
 import ./reset
 import ./roles { Role }

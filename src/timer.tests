@@ -4,7 +4,8 @@ import time
 import server/scenarios { TestClient, anonymous, becomes_true, kill, wait }
 import ../share/kaplan_meier { many }
 import ./account { joined, signed_in }
-import ./main { play, play_after_upgrade }
+import ./earlier_release { play_after_upgrade }
+import ./main { play }
 import ./manage { edit_counter, listed, named, retire }
 import ./report { told }
 import ./summaries { report_waits }
