@@ -232,6 +232,35 @@ test "a counter is found by its name and address as they're shown" with test_tab
   })
 }
 
+test "a search finds a counter just when it has its words, however either is spelled" (
+  words: [Word; 2],
+  other_words: [Word; 2],
+  saved: Spelling,
+  typed: Spelling,
+) with test_tabs {
+  play(() => {
+    (admin, text) = (signed_in("admin"), spelled(words, saved))
+    _ = admin.send(Server.manage.add(named(text)))
+    _ = admin.send(Server.manage.add(Details { ..named("Bank"), address: text }))
+    for sought in [words, other_words] {
+      screen: Url = "/?search={spelled(sought, typed)}"
+      is_there = "{words[0].name} {words[1].name}".contains("{sought[0].name} {sought[1].name}")
+      expect open_tab(screen).count(css("article")) == if is_there { 2 } else { 0 }
+    }
+  })
+}
+
+test "a person is found by their name as it's shown" (saved: Spelling) with test_tabs {
+  play(() => {
+    (admin, name) = (signed_in("admin"), "Ma{saved.unseen.text}ry{saved.gap.text}Lee")
+    admin.send(Server.people.invite(name, "guest@example.com", :member))
+    tab = admin.open_tab("/people")
+    tab.type("Find a person", "mary lee")
+    scenarios.wait(2s)
+    expect tab.texts(css("tbody .status")) == ["Invited"]
+  })
+}
+
 // ## Time zones
 
 const zone_field = "Time zone of its clock"
