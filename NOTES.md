@@ -57,7 +57,8 @@ Curves stay live, with their 30-day and 90-day views, and this is the accepted l
 - In a correction, such a time stays on the side of the clock change that it was on, if it fits there. A wait that's moved to a counter in another time zone is read afresh.
 - A wait lasts less than 12 hours, and can be reported for up to 365 days. After that its member can still delete it, or correct how it ended.
 - A retired counter keeps its curves, and its waits can still be corrected or deleted.
-- No two counters have the same name, whatever its case, its invisible characters or the spaces between its words.
+- In a counter's name, its address and a search for it, a run of spaces of any kind counts as one, and invisible characters count as none. "Invisible" means those that Unicode says to ignore by default, such as a zero-width space, and not every character that's drawn blank. A person is also found by their name as it's shown.
+- No two counters have the same name, by that count and whatever its case.
 - A counter can only be given "UTC", or a zone whose name has a slash and doesn't begin with "Etc/". Any other is refused with "Choose a time zone from the list." A counter that already has another keeps it, through any edit to the rest, but can't go back to it once it's changed.
 - The list of zones matches what's typed from the start of a word, which is after any "/", "_" or "-". A new counter starts in the device's zone, or blank if that one isn't offered.
 - Coordinators see accounts as they're made.

@@ -3,6 +3,7 @@ import calls { Edit, Seen }
 import tzdata
 import unicode
 import server/backend { Staff, Tx }
+import ../share/visible
 import ./counters { Counter, Details }
 import ./state { State }
 
@@ -46,11 +47,7 @@ fn check_name(db: State, id: Str, name: Str) {
   }
 }
 
-// A browser shows a run of spaces as one, and some characters not at all.
-fn visible_words(name: Str) -> Text {
-  visible = unicode.split_where(name, unicode.is_default_ignorable).join("")
-  unicode.name_key(unicode.words(visible).join(" "))
-}
+fn visible_words(name: Str) -> Text { unicode.name_key(visible.text(name)) }
 
 fn check_zone(db: State, id: Str, zone: Str) {
   saved_zone = db.counters.get(id)?.zone

@@ -271,7 +271,7 @@ test "typing EST suggests nothing, and typing the city suggests New York" with t
     tab.click("List a counter")
     tab.type(zone_field, "EST")
     expect tab.texts(role(:option)).is_empty() and tab.is_visible("Try the nearest large city.")
-    for typed in ["york", "new york"] {
+    for typed in ["york", "new york", "new  york"] {
       tab.type(zone_field, typed)
       expect tab.texts(role(:option)) == ["America/New_York"]
     }

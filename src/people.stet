@@ -8,6 +8,7 @@ import fields
 import server/backend { After, Staff, Tx }
 import server/members
 import server/password_reset
+import ../share/visible
 import ./account
 import ./account { UserName }
 import ./account_mail
@@ -30,6 +31,7 @@ pub fn add_first_admin() {
 pub data Person {
   key id: Text,
   name: Text,
+  visible_name: Text,  // for the table's search
   email: Text,
   role: Role,
   is_invited: Bool,
@@ -43,6 +45,7 @@ export query list(staff: Staff) -> List<Person> {
   database.members().list().items.map(member => Person {
     id: member.id,
     name: account.name_of(database.state(), member.id),
+    visible_name: visible.text(account.name_of(database.state(), member.id)),
     email: member.name,
     role: roles.with_rank(member.role),
     is_invited: member.invited,

@@ -4,6 +4,7 @@ import locale
 import text_search
 import widgets/combobox
 import widgets/dialog
+import ../../share/visible
 import ../../src/counters { Counter, Details }
 import ../../src/manage
 import ./layout { Field }
@@ -56,7 +57,7 @@ pub view CounterEditor(counter: Counter, zones: List<Text>, on.close) {
 
 view CounterFields(edit counter: Draft<Details>, zones: List<Text>) {
   live typed_zone = @counter.zone.text()
-  live matches = matching(zones, @typed_zone.trim().replace(" ", "_"))
+  live matches = matching(zones, visible.text(@typed_zone).replace(" ", "_"))
 
   <Field label="Name" value={edit @counter.name} placeholder="Post office" required/>
   <Field label="Address (optional)" value={edit @counter.address}/>

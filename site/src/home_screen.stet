@@ -1,6 +1,7 @@
 // The first screen, which anyone may see: a card for each counter.
 import icons { Icon }
 import text_search
+import ../../share/visible
 import ../../src/account
 import ../../src/counters { Details }
 import ../../src/curves { Picture }
@@ -58,7 +59,7 @@ fn has_no_reports(picture: Picture) -> Bool {
 }
 
 fn is_match(details: Details, search: Str) -> Bool {
-  text_search.contains("{details.name} {details.address}", search.trim())
+  text_search.contains(visible.text("{details.name} {details.address}"), visible.text(search))
 }
 
 view NoCounters(may_list: Bool) {

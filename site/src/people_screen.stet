@@ -10,7 +10,7 @@ import ./layout { Field, Layout }
 import ./pages { Pages }
 
 const columns = [
-  data_table.column("name", "Name", cell_class: "wrap"),
+  data_table.column("name", "Name", cell_class: "wrap", also_shows: ["visible_name"]),
   data_table.column("email", "Email"),
   data_table.column("role", "Role"),
   data_table.column("status", "Status", has_data: false),
