@@ -1,8 +1,7 @@
 # Notes
 
 ## Open questions
-1. Should an undo work at a retired counter? For now it's refused, by rule 10, even if the counter was retired before the deletion. So a slip there can only be undone if a coordinator brings the counter back in time.
-2. Should a member at the daily limit be able to undo the deletion of an older wait, which wouldn't count toward it? For now that's refused, since rule 12 says that they gain no wait by any route.
+None.
 
 ## Rules that must always hold
 | Who | May see | May do |
@@ -54,7 +53,7 @@ Curves stay live, with their 30-day and 90-day views, and this is the accepted l
 - Times are those on the counter's clock. A leaving time that's before the joining time means the next day.
 - A time that the clocks skipped is refused for that reason. For a leaving time, that's only if they jumped less than 12 hours after the member joined. Otherwise it's refused as too early or too late.
 - In a new report, a time that the clock shows twice means the earliest that fits. So when New York's clocks go back, 01:50 to 02:10 is 80 minutes.
-- In a correction, such a time stays on the side of the clock change that it was on, if it fits there. A wait that's moved to a counter in another time zone is read afresh.
+- In a correction, such a time keeps the offset from UTC that it had, if that fits, even when the date changes. So at a Dublin counter, 00:16 to 00:16 on 29 March 2026, corrected to 01:55 to 02:05 on 25 October 2026, is 10 minutes. A wait that's moved to a counter in another time zone is read afresh.
 - A wait lasts less than 12 hours, and can be reported for up to 365 days. After that its member can still delete it, or correct how it ended.
 - A retired counter keeps its curves, and its waits can still be corrected or deleted.
 - In a counter's name, its address and a search for it, a run of spaces of any kind counts as one, and invisible characters count as none. "Invisible" means those that Unicode says to ignore by default, such as a zero-width space, and not every character that's drawn blank. A person is also found by their name as it's shown.
@@ -94,5 +93,6 @@ All three use exact shares, never rounded ones. The share before minute 0 is 1, 
 - An undo puts the wait back with the same counter, times, length and ending, even if it's now too old to report.
 - From the moment that the 10 minutes are up, an undo gets "It's too late to undo that." Before then, one from a screen that's out of date is told that the wait is already back, or that only the latest deletion can be undone.
 - The rules that must always hold outrank an undo. So it's refused while the wait would overlap another of the member's (8), its counter is retired (10) or has been given another time zone (11), or the member is at the daily limit (12). It's also refused if the server's clock has been set back to before the wait ended (7).
+- At a retired counter, and at the daily limit, that's so however old the wait is, and even if the counter was retired before the deletion.
 - A refusal gives its reason and changes nothing, so the member can try again while the offer lasts.
 - A deleted wait doesn't hold its counter's time zone fixed. The offer still gives the time that the member's list showed.

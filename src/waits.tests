@@ -136,6 +136,18 @@ test "correcting a wait that was timed in the repeated hour doesn't add an hour"
   })
 }
 
+// Dublin is at UTC until 01:00 on March 29, and again from the second 01:00 on October 25.
+test "a correction keeps a repeated time's offset from UTC, even when the date changes" {
+  play(() => {
+    (post, ann) = (listed("Post office", zone: "Europe/Dublin"), joined("ann"))
+    spring = told(post, "00:16", "00:16", date: "2026-03-29")
+    ann.send(Server.waits.add(spring))
+    autumn = told(post, "01:55", "02:05", date: "2026-10-25")
+    _ = ann.send(Server.waits.correct(own_waits(ann)[0].id, Edit.of(spring, autumn)))
+    expect own_waits(ann).map(own => own.minutes) == [10]
+  })
+}
+
 // Both ends are in minutes after the clocks changed.
 fn wait_around(change: Moment, from: Int, to: Int) -> Wait {
   Wait { counter_id: "post", joined: change + 1m * from, minutes: to - from, outcome: :served }
