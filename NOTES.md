@@ -30,7 +30,7 @@ None.
 17. Ranges, verdicts and a timer's line tell nobody more about other people's waits or timers than the curves do.
 18. A wait that comes back is exactly the one that was deleted, and it comes back only once.
 19. Nobody else is offered a member's deletion, or can undo it.
-20. Nothing is done in a user's name by a page that isn't the app's own, and no such page is sent what's private to them. A page on another port of the same host isn't the app's own. README.md gives the risks that are left in sharing a host name.
+20. Nothing is done in a user's name by a page that isn't the app's own, and no such page can read what's private to them. A page on another port of the same host isn't the app's own. README.md gives the risks that are left in sharing a host name.
 21. Nobody gains an account or a role by an invitation whose sender has since been disabled or demoted, unless it was sent before senders were recorded.
 22. A screen that shows an older timer can't stop a newer one. A timer is just a counter and a joining minute, so one that's restarted at the same counter within that minute is the same timer.
 
@@ -50,14 +50,14 @@ Curves stay live, with their 30-day and 90-day views, and this is the accepted l
 - A curve ends at the longest wait that was reported, and says nothing about later minutes unless it has reached 0.
 - A percentage is never rounded to 0%, 50% or 100%. It reads "just over 50%", for example.
 - The first screen lists counters by name, with those that have no reports last. Its curves cover all time. A counter's own screen can narrow them to the last 30 or 90 days, including today.
-- Times are those on the counter's clock. A leaving time that's before the joining time means the next day.
+- Times are those on the counter's clock, by the server's time zone data. A running timer uses the device's clock and zone data, so it can differ. A leaving time that's before the joining time means the next day.
 - A time that the clocks skipped is refused for that reason. For a leaving time, that's only if they jumped less than 12 hours after the member joined. Otherwise it's refused as too early or too late.
 - In a new report, a time that the clock shows twice means the earliest that fits. So when New York's clocks go back, 01:50 to 02:10 is 80 minutes.
 - In a correction, such a time keeps the offset from UTC that it had, if that fits, even when the date changes. So at a Dublin counter, 00:16 to 00:16 on 29 March 2026, corrected to 01:55 to 02:05 on 25 October 2026, is 10 minutes. A wait that's moved to a counter in another time zone is read afresh.
 - A wait lasts less than 12 hours, and can be reported for up to 365 days. After that its member can still delete it, or correct how it ended.
 - A retired counter keeps its curves, and its waits can still be corrected or deleted.
 - In a counter's name, its address and a search for it, a run of spaces of any kind counts as one, and invisible characters count as none. "Invisible" means those that Unicode says to ignore by default, such as a zero-width space, and not every character that's drawn blank. A person is also found by their name as it's shown.
-- No two counters have the same name, by that count and whatever its case.
+- No two counters have the same name, by that count and whatever its case. Two can still look alike.
 - A counter can only be given "UTC", or a zone whose name has a slash and doesn't begin with "Etc/". Any other is refused with "Choose a time zone from the list." A counter that already has another keeps it, through any edit to the rest, but can't go back to it once it's changed.
 - The list of zones matches what's typed from the start of a word, which is after any "/", "_" or "-". A new counter starts in the device's zone, or blank if that one isn't offered.
 - Coordinators see accounts as they're made.
