@@ -1,17 +1,5 @@
+import ./samples { ShortWait, curve_of }
 import ./tally { Minutes, Outcome }
-
-pub fn curve_of(served: [Minutes], gave_up: [Minutes]) -> Curve {
-  estimate(
-    served.map(minutes => Observation { minutes, outcome: :served })
-      + gave_up.map(minutes => Observation { minutes, outcome: :gave_up })
-  )
-}
-
-pub fn many(count: Size, minutes: Minutes) -> List<Minutes> { List.filled(count, minutes) }
-
-pub fn each_of(first: Minutes, last: Minutes) -> List<Minutes> {
-  List<Minutes>.filled_by(last - first + 1, i => first + i)
-}
 
 test "it matches the published estimate for Freireich's 1963 trial of 6-MP" {
   curve = curve_of([6, 6, 6, 7, 10, 13, 16, 22, 23], [6, 9, 10, 11, 17, 19, 20, 25, 32, 32, 34, 35])
@@ -56,8 +44,6 @@ test "a share that's a hair under half, or under everyone, isn't rounded up to i
   expect curve.shares.last() == 499_999 and curve.typical == 20
   expect curve_of([0], List<Minutes>.filled(1_000_000, 0)).shares == [999_999]
 }
-
-pub type ShortWait = Int where 0 <= it <= 12
 
 // This is Efron's way to the same estimate, and shares no code with it. Everyone starts with an
 // equal weight, and whoever gives up hands theirs to those who are behind them.

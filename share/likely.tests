@@ -1,4 +1,4 @@
-import ./kaplan_meier { ShortWait, curve_of, each_of, many }
+import ./samples { ShortWait, curve_of, each_of, many }
 import ./tally { Minutes }
 
 fn ends(served: [Minutes], gave_up: [Minutes]) -> (Int, Int?)? {

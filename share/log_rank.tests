@@ -1,4 +1,5 @@
-import ./kaplan_meier { Curve, ShortWait, curve_of, each_of, many }
+import ./kaplan_meier { Curve }
+import ./samples { ShortWait, curve_of, each_of, many }
 import ./tally { Minutes }
 
 fn Fraction.to_float(self) -> F64 { @top.divide_to_float(@bottom) else panic("it has no bottom") }

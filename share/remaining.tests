@@ -1,4 +1,4 @@
-import ./kaplan_meier { ShortWait, curve_of, each_of, many }
+import ./samples { ShortWait, curve_of, each_of, many }
 import ./tally { Minutes }
 
 // From minute 6, the share has to fall from two thirds to one third. Rounded, it doesn't quite.

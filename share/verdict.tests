@@ -1,4 +1,4 @@
-import ./kaplan_meier { curve_of, many }
+import ./samples { curve_of, many }
 
 // Each of these also tries its curves the other way round.
 fn expect_quicker(one: Curve, other: Curve) {

@@ -2,14 +2,12 @@ import calls { Edit, Seen }
 import server/access_test { Customer }
 import server/scenarios { TestClient, anonymous }
 import server/two_worlds
-import ./account { joined, signed_in }
+import ./helpers { in_january, invited, joined, listed, own_waits, signed_in, started, told }
 import ./main { play }
-import ./manage { listed }
-import ./people { invited }
-import ./report { told }
-import ./timer { started }
-import ./waits { in_january, own_waits }
+import ./people
+import ./timer
 import ./undo
+import ./waits
 
 // This fails if a user can see or change what's another's, or use what's only for staff. It finds
 // each export by itself, so only what's meant for everyone is listed.

@@ -1,6 +1,6 @@
 import test_tabs { open_tab }
 import server/scenarios
-import ./account { join_by_form }
+import ./helpers { join_by_form }
 import ./main { play }
 
 with scenarios

@@ -2,11 +2,9 @@ import calls { Edit, Seen }
 import test_tabs { BrowserTab, css, open_tab }
 import server/scenarios { TestClient, anonymous, becomes_true }
 import ../share/tally { Outcome }
-import ./account { joined }
+import ./helpers { joined, listed, own_waits, retire, rows, told }
 import ./main { play }
-import ./manage { listed, retire }
-import ./report { told }
-import ./waits { own_waits, rows }
+import ./waits
 
 with scenarios
 
@@ -80,7 +78,7 @@ fn report_all(member: TestClient, counter_id: Str, hour: Str, waits: [(Int, Outc
 // By hand, the morning's share is 5/6 after 2 minutes, 5/9 after 8, 5/18 after 12, and 0 after 16.
 // So its typical wait is 12. Dropping those who gave up would give 8, and counting them as served,
 // 5. The afternoon's share falls to 2/3 after 10 minutes, and stays there.
-pub fn busy_post_office() -> Text {
+fn busy_post_office() -> Text {
   (post, ann) = (listed("Post office"), joined("ann"))
   report_all(ann, post, "09", [
     (2, :served), (4, :gave_up), (5, :gave_up), (8, :served), (12, :served), (16, :served),

@@ -2,14 +2,16 @@ import calls { Edit, Seen }
 import tasks
 import test_tabs { css }
 import server/scenarios { Reply, TestClient, anonymous, kill, start }
-import ./account { joined, signed_in }
+import ./helpers {
+  bring_back, deleted, expect_undo_refused, in_january, invited, joined, limit_message, listed,
+  own_waits, signed_in, started,
+}
 import ./main { play }
-import ./manage { listed }
-import ./people { invited }
+import ./people
 import ./report { Report }
-import ./waits { in_january, limit_message, own_waits }
-import ./timer { started }
-import ./undo { deleted, expect_refusal }
+import ./timer
+import ./undo
+import ./waits
 
 // Any refusal but the limit's fails the test.
 fn is_accepted(reply: Reply) -> Bool {
@@ -129,7 +131,7 @@ test "an undo can't take a member past the limit, even beside a report from anot
   play(() => {
     (post, ann) = (listed("Post office"), joined("ann"))
     report_many(ann, post, 20)
-    undo.undo(ann, deleted(ann, 10))
+    bring_back(ann, deleted(ann, 10))
     expect not can_report(ann, post, 20)
 
     made = deleted(ann, 10)
@@ -151,10 +153,10 @@ test "at the limit an undo is refused, even of a wait that no longer counts" wit
     scenarios.wait(24h - 4m)
     expect can_report(ann, post, 19)
     made = deleted(ann, 10)
-    expect_refusal(ann, made, limit_message)
+    expect_undo_refused(ann, made, limit_message)
 
     scenarios.wait(5m)
-    undo.undo(ann, made)
+    bring_back(ann, made)
     expect own_waits(ann).size == 21
   })
 }
@@ -182,7 +184,7 @@ test "waits from before the limit stay in their curves, and don't count toward i
     served = Report { ..old_wait.report, outcome: :served }
     _ = ann.send(Server.waits.correct(old_wait.id, Edit.of(old_wait.report, served)))
     report_many(ann, post, 19)
-    undo.undo(ann, deleted(ann, old_wait.minutes))
+    bring_back(ann, deleted(ann, old_wait.minutes))
     expect can_report(ann, post, 19)
     ann.send(Server.waits.delete(old_wait.id, Seen.of(served)))
     expect not can_report(ann, post, 20) and own_waits(ann).size == 49

@@ -2,12 +2,10 @@
 import calls { Seen }
 import test_tabs { BrowserTab, open_tab }
 import server/scenarios { anonymous, wait }
-import ./account { joined }
+import ./helpers { joined, listed, own_waits, started, told }
 import ./main { play }
-import ./manage { listed }
-import ./report { told }
-import ./timer { started }
-import ./waits { own_waits }
+import ./timer
+import ./waits
 
 with scenarios
 

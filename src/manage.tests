@@ -1,38 +1,18 @@
 import tasks
 import test_tabs { css, open_blank_tab, open_tab, role }
 import server/scenarios { anonymous }
-import ./account { joined, sign_in_by_form, signed_in }
-import ./earlier_release { play_after_upgrade }
-import ./main { play }
-import ./people { invited }
-import ./report { told }
-import ./timer { started }
-import ./waits { own_waits }
 import ./curves
+import ./earlier_release { play_after_upgrade }
+import ./helpers {
+  counter_now, edit_counter, invited, joined, listed, named, own_waits, retire, sign_in_by_form,
+  signed_in, started, told,
+}
+import ./main { play }
+import ./people
+import ./timer
+import ./waits
 
 with scenarios
-
-pub fn named(name: Str, zone: Str = "UTC") -> Details {
-  Details { name, address: "", hours: "", zone }
-}
-
-// Has the admin list a counter, and returns its id.
-pub fn listed(name: Str, zone: Str = "UTC") -> Text {
-  signed_in("admin").send(Server.manage.add(named(name, zone)))
-}
-
-pub fn counter_now(id: Str) -> Counter {
-  all = anonymous().send(Server.counters.list())
-  all.first_where(counter => counter.id == id) else panic("it isn't listed")
-}
-
-pub fn edit_counter(id: Str, details: Details) {
-  _ = signed_in("admin").send(Server.manage.update(id, Edit.of(counter_now(id).details, details)))
-}
-
-pub fn retire(id: Str) {
-  signed_in("admin").send(Server.manage.set_retired(Seen.of(counter_now(id)), true))
-}
 
 test "a coordinator lists a counter, edits it, retires it and brings it back" with test_tabs {
   play(() => {

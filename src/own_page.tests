@@ -1,11 +1,11 @@
 import server/scenarios { Reply, TestClient, anonymous, served_routes, stored_rows }
-import ./account { signed_in }
-import ./main { play }
-import ./manage { listed, named }
-import ./people { id_of, invited }
-import ./report { told }
-import ./waits { own_waits }
+import ./account
 import ./counters
+import ./helpers { id_of, invited, listed, named, own_waits, signed_in, told }
+import ./main { play }
+import ./manage
+import ./people
+import ./waits
 
 with scenarios
 

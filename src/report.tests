@@ -1,23 +1,4 @@
-import tzdata
-
-// The date's default is the Friday before a scene starts.
-pub fn told(
-  counter_id: Str,
-  joined: Str,
-  left: Str,
-  outcome: Outcome = :served,
-  date: Str = "2027-02-26",
-) -> Report {
-  Report {
-    counter_id,
-    date: time.Date.parse(date) else panic("not a date"),
-    joined: time.TimeOfDay.parse(joined) else panic("not a time"),
-    left: time.TimeOfDay.parse(left) else panic("not a time"),
-    outcome,
-  }
-}
-
-fn clock_of(name: Str) -> Zone { tzdata.load(name) else panic("not a zone") }
+import ./helpers { clock_changes, clock_of, told }
 
 fn new_york() -> Zone { clock_of("America/New_York") }
 
@@ -92,21 +73,6 @@ test "clocks that change at midnight, or by half an hour or two hours" {
 }
 
 // ## Every clock change, against someone who watches the clock
-
-// Each change in 2027, in one of the zones that make it at that moment and by those offsets.
-pub fn clock_changes() -> List<(Text, Moment)> {
-  new_year = time.parse("2027-01-01T00:00:00Z") else panic("not a moment")
-  var changes = Map<(Moment, Int, Int), (Text, Moment)>()
-  for name in tzdata.names() {
-    var clock = clock_of(name), at = new_year
-    while clock.next_change(at) is some(next) and next < new_year + 24h * 365 {
-      changes[(next, clock.offset_at(at).seconds, clock.offset_at(next).seconds)] = (name, next)
-      at = next
-    }
-  }
-
-  changes.values()
-}
 
 // `shown` is what the clock showed in each minute. Returns the first minute at which the member can
 // have joined, and how many passed until it next showed their leaving time.

@@ -3,37 +3,14 @@ import calls { Edit, Seen }
 import test_tabs { BrowserTab, css, open_tab }
 import server/scenarios { becomes_true }
 import ../share/day_part { DayPart }
-import ../share/kaplan_meier { each_of, many }
-import ../share/tally { Minutes, Outcome }
-import ./account { joined, signed_in }
+import ../share/samples { each_of, many }
+import ./helpers { joined, listed, own_waits, report_waits, signed_in, started, told }
 import ./main { play }
-import ./manage { listed }
-import ./report { told }
-import ./timer { started }
-import ./waits { OwnWait, own_waits }
+import ./waits { OwnWait }
 
 with scenarios
 
-// Has the admin report waits, one a day from the first of the month. They begin at midnight or at
-// noon, so even the longest never overlap.
-pub fn report_waits(
-  counter_id: Str,
-  part: DayPart,
-  served: [Minutes],
-  gave_up: [Minutes] = [],
-  month: Str = "2027-02",
-) {
-  (admin, hour) = (signed_in("admin"), if part is :morning { 0 } else { 12 })
-  for i, minutes in served + gave_up {
-    start = "{hour.zero_pad(2)}:00"
-    left = "{(hour + minutes / 60).zero_pad(2)}:{(minutes % 60).zero_pad(2)}"
-    outcome: Outcome = if i < served.size { :served } else { :gave_up }
-    date = "{month}-{(i + 1).zero_pad(2)}"
-    admin.send(Server.waits.add(told(counter_id, start, left, outcome: outcome, date: date)))
-  }
-}
-
-pub fn mixed_counter() -> Text {
+fn mixed_counter() -> Text {
   post = listed("Post office")
   report_waits(post, :morning, [2, 5, 8, 16, 21, 33, 48], gave_up: [4, 12, 25])
   report_waits(post, :afternoon, [20, 44], gave_up: [10, 35, 40, 50])

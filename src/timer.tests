@@ -2,23 +2,17 @@ import tasks
 import test_tabs { BrowserTab, css, open_tab }
 import time
 import server/scenarios { TestClient, anonymous, becomes_true, kill, wait }
-import ../share/kaplan_meier { many }
-import ./account { joined, signed_in }
-import ./earlier_release { play_after_upgrade }
-import ./main { play }
-import ./manage { edit_counter, listed, named, retire }
-import ./report { told }
-import ./summaries { report_waits }
-import ./waits { own_waits }
-import ./curves
+import ../share/samples { many }
 import ./counters
+import ./curves
+import ./earlier_release { play_after_upgrade }
+import ./helpers {
+  edit_counter, joined, listed, named, own_waits, report_waits, retire, signed_in, started, told,
+}
+import ./main { play }
+import ./waits
 
 with scenarios
-
-pub fn started(member: TestClient, counter_id: Str) -> Seen<Running> {
-  member.send(Server.timer.start(counter_id))
-  Seen.of(member.send(Server.timer.current()) else panic("it has just been started"))
-}
 
 test "a member times a wait, and it's saved as it ended" with test_tabs {
   play(() => {

@@ -4,16 +4,18 @@ import test_tabs { BrowserTab, css, open_tab }
 import server/saved_state
 import server/scenarios { TestClient, anonymous, becomes_true, kill, start, stored_rows }
 import ../share/period { Period }
-import ./account { joined, sign_in_by_form, signed_in }
-import ./main { play }
 import ./counters { Details }
-import ./manage { counter_now, listed, retire }
-import ./people { invited }
-import ./report { Report, told }
-import ./timer { started }
-import ./wait { Wait }
-import ./waits { own_waits, rows }
 import ./curves
+import ./helpers {
+  bring_back, counter_now, deleted, expect_undo_refused, invited, joined, listed, offered,
+  own_waits, retire, rows, saved_rows, sign_in_by_form, signed_in, started, told,
+}
+import ./main { play }
+import ./manage
+import ./report { Report }
+import ./timer
+import ./wait { Wait }
+import ./waits
 
 with scenarios
 
@@ -25,15 +27,6 @@ fn report_wait(member: TestClient, counter_id: Str, minutes: Int, is_served: Boo
     ..report,
     outcome: if is_served { :served } else { :gave_up },
   }))
-}
-
-fn offered(member: TestClient) -> Offer? { member.send(Server.undo.offer()) }
-
-// Deletes the member's wait of that length, and returns what they're then offered.
-pub fn deleted(member: TestClient, minutes: Int) -> Offer {
-  own = own_waits(member).first_where(own => own.minutes == minutes) else panic("no such wait")
-  member.send(Server.waits.delete(own.id, Seen.of(own.report)))
-  offered(member) else panic("it has just been deleted")
 }
 
 fn at(text: Str) -> Moment { time.parse(text) else panic("not a moment") }
@@ -88,21 +81,7 @@ test "a correction or a discarded timer makes no offer, and leaves one as it is"
 
 // ## Undoing
 
-pub fn undo(member: TestClient, made: Offer) {
-  member.send(Server.undo.accept(made.wait_id, made.expires))
-}
-
 fn lengths(member: TestClient) -> List<Int> { own_waits(member).map(own => own.minutes).sorted() }
-
-fn saved_rows() -> List<scenarios.StoredRow> {
-  ["waits", "reporters", "first_saved", "deletions"].flat_map(name => stored_rows(name))
-}
-
-pub fn expect_refusal(member: TestClient, made: Offer, message: Str) {
-  earlier = saved_rows()
-  expect undo(member, made) fails e and e.message == message
-  expect saved_rows() == earlier
-}
 
 const too_late = "It's too late to undo that."
 const not_latest = "Only your latest deletion can be undone."
@@ -117,7 +96,7 @@ test "an undo leaves every row as it was before the deletion, even through a cra
     made = deleted(ann, 12)
     same_call = ann.with_header("idempotency-key", "k1")
     _ = simulate(() => same_call.post_call(Server.undo.accept(made.wait_id, made.expires)))
-    undo(same_call, made)
+    bring_back(same_call, made)
     kill()
     start([])
     expect saved_rows() == earlier and earlier.size == 3
@@ -159,12 +138,12 @@ test "an offer that's been used can't undo a later deletion of the same wait" {
     (post, ann) = (listed("Post office"), joined("ann"))
     report_wait(ann, post, 12)
     first = deleted(ann, 12)
-    undo(ann, first)
-    expect_refusal(ann, first, already_back)
+    bring_back(ann, first)
+    expect_undo_refused(ann, first, already_back)
     scenarios.wait(1s)
     second = deleted(ann, 12)
-    expect_refusal(ann, first, not_latest)
-    undo(ann, second)
+    expect_undo_refused(ann, first, not_latest)
+    bring_back(ann, second)
     expect lengths(ann) == [12]
   })
 }
@@ -182,7 +161,7 @@ test "a wait from the repeated hour comes back as it was, even when it's too old
     for (days, counts) in [(0, [1, 1, 1]), (400, [1, 0, 0])] {
       scenarios.wait(24h * days)
       (ann, earlier) = (signed_in("ann"), saved_rows())
-      undo(ann, deleted(ann, 20))
+      bring_back(ann, deleted(ann, 20))
       expect lengths(ann) == [20] and saved_rows() == earlier
       expect own_waits(ann)[0].report == told(post, "01:50", "02:10", date: "2027-11-07")
       expect Period.all.map(period => ann.send(Server.curves.one(post, period)).morning.count())
@@ -199,15 +178,15 @@ test "nobody else is offered a member's deletion, or can undo it" with test_tabs
     anns = deleted(ann, 12)
     for other in [copy bo, invited("cy", :coordinator).0, signed_in("admin")] {
       expect offered(other) is none and offers(other.open_tab("/waits")).is_empty()
-      expect_refusal(other, anns, not_latest)
+      expect_undo_refused(other, anns, not_latest)
     }
 
     expect offered(anonymous()) fails e and e.kind is :signed_out
-    expect undo(anonymous(), anns) fails e and e.kind is :signed_out
+    expect bring_back(anonymous(), anns) fails e and e.kind is :signed_out
 
     bos = deleted(bo, 20)
-    expect_refusal(bo, anns, not_latest)
-    expect_refusal(ann, bos, not_latest)
+    expect_undo_refused(bo, anns, not_latest)
+    expect_undo_refused(ann, bos, not_latest)
     for (member, minutes) in [(ann, 12), (bo, 20)] {
       tab = member.open_tab("/waits")
       expect offers(tab) == offer_for(minutes)
@@ -227,10 +206,14 @@ test "an undo is refused while it would overlap another of the member's waits" {
     other = copy own_waits(ann)[0]
     moved = told(post, "09:11", "09:31", date: "2027-02-12")
     _ = ann.send(Server.waits.correct(other.id, Edit.of(other.report, moved)))
-    expect_refusal(ann, made, "You've already reported a wait at this counter during that time.")
+    expect_undo_refused(
+      ann,
+      made,
+      "You've already reported a wait at this counter during that time.",
+    )
 
     _ = ann.send(Server.waits.correct(other.id, Edit.of(moved, other.report)))
-    undo(ann, made)
+    bring_back(ann, made)
     expect lengths(ann) == [12, 20]
   })
 }
@@ -242,10 +225,10 @@ test "an undo is refused while its counter is retired" {
     if each(true, false) { retire(post) }
     made = deleted(ann, 12)
     retire(post)
-    expect_refusal(ann, made, "That counter has been retired, so it takes no new waits.")
+    expect_undo_refused(ann, made, "That counter has been retired, so it takes no new waits.")
 
     signed_in("admin").send(Server.manage.set_retired(Seen.of(counter_now(post)), false))
-    undo(ann, made)
+    bring_back(ann, made)
     expect lengths(ann) == [12]
   })
 }
@@ -263,14 +246,14 @@ test "an undo is refused while its counter is in another time zone" {
     (mine, made) = (own_waits(ann), deleted(ann, 12))
     set_zone(post, "Asia/Tokyo")
     expect offered(ann) == made
-    expect_refusal(
+    expect_undo_refused(
       ann,
       made,
       "That counter's time zone has changed, so the wait's times would be wrong.",
     )
 
     set_zone(post, "UTC")
-    undo(ann, made)
+    bring_back(ann, made)
     expect own_waits(ann) == mine
   })
 }
@@ -281,9 +264,9 @@ test "an undo is refused while the server's clock says that the wait hasn't ende
     ann.send(Server.waits.add(told(post, "08:48", "09:00", date: "2027-03-01")))
     made = deleted(ann, 12)
     scenarios.move_clock(-5m)  // The store hides a step back of up to a minute.
-    expect_refusal(ann, made, "The server's clock was set back. Try again shortly.")
+    expect_undo_refused(ann, made, "The server's clock was set back. Try again shortly.")
     scenarios.wait(5m)
-    undo(ann, made)
+    bring_back(ann, made)
     expect lengths(ann) == [12]
   })
 }
@@ -363,7 +346,7 @@ test "the offer leaves an open screen after 10 minutes, and a late undo is told 
 
     wait_until(at("2027-03-01T09:10:05Z"))
     expect offers(tab).is_empty() and offers(phone).is_empty() and phone.is_visible(too_late)
-    expect_refusal(ann, made, too_late)
+    expect_undo_refused(ann, made, too_late)
     expect lengths(ann).is_empty()
   })
 }

@@ -2,18 +2,18 @@ import tasks
 import test_tabs { BrowserTab, css, open_tab }
 import server/saved_state
 import server/scenarios { TestClient, anonymous, becomes_true, kill, start }
-import ./account { joined, sign_in_by_form, signed_in }
 import ./counters { Details }
 import ./curves
+import ./helpers {
+  clock_changes, counter_now, in_january, invited, joined, limit_message, listed, own_waits, retire,
+  rows, sign_in_by_form, signed_in, started, told,
+}
 import ./main { play }
-import ./manage { counter_now, listed, retire }
-import ./people { invited }
-import ./report { clock_changes, told }
-import ./timer { started }
+import ./manage
+import ./people
+import ./timer
 
 with scenarios
-
-pub fn own_waits(member: TestClient) -> List<OwnWait> { member.send(Server.waits.mine()) }
 
 test "nobody else can see, correct or delete a member's wait, not even an admin" {
   play(() => {
@@ -175,26 +175,12 @@ test "around every clock change, a correction moves each time by just as much as
   }
 }
 
-pub const limit_message = "You've added 20 waits in 24 hours. Try again later."
-
-// Each number, up to 743, gives a wait that overlaps none of the others.
-pub fn in_january(counter_id: Str, number: Int) -> Report {
-  (day, hour) = ((number / 24 + 1).zero_pad(2), (number % 24).zero_pad(2))
-  told(counter_id, "{hour}:00", "{hour}:10", date: "2027-01-{day}")
-}
-
 // ## Through the page
 
-pub fn fill_in(tab: BrowserTab, joined_at: Str, left_at: Str, ending: Str) {
+fn fill_in(tab: BrowserTab, joined_at: Str, left_at: Str, ending: Str) {
   tab.type("Joined the line", joined_at)
   tab.type("Left the line", left_at)
   tab.click(ending)
-}
-
-// Returns the first `count` cells of each row in the screen's table.
-pub fn rows(tab: BrowserTab, count: Int) -> List<Text> {
-  cells = tab.texts(css("tbody td:nth-child(-n+{count})"))
-  cells.chunks(count).map(row => row.join(" | "))
 }
 
 test "a visitor signs in to report a wait, and then corrects and deletes it" with test_tabs {
