@@ -2,7 +2,10 @@ import calls { Edit, Seen }
 import server/access_test { Customer }
 import server/scenarios { TestClient, anonymous }
 import server/two_worlds
-import ./helpers { in_january, invited, joined, listed, own_waits, signed_in, started, told }
+import ../share/samples { many }
+import ./helpers {
+  invited, joined, listed, made_up, own_waits, report_waits, signed_in, started, told,
+}
 import ./main { play }
 import ./people
 import ./timer
@@ -76,8 +79,8 @@ test "nobody else can tell that a member is at the limit, or when a wait was sav
   two_worlds.run(play, worlds => {
     (post, admin) = (listed("Post office"), signed_in("admin"))
     (ann, bo, cy) = (joined("ann"), joined("bo"), invited("cy").0)
-    for i in 0..19 { ann.send(Server.waits.add(in_january(post, i))) }
-    adding = Server.waits.add(in_january(post, 19))
+    report_waits(ann, post, :morning, many(19, 10))
+    adding = Server.waits.add(made_up(post, 20))
     _ = worlds.secretly_either(
       owner: ann,
       outsiders: [cy, admin, anonymous()],

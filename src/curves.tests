@@ -1,8 +1,7 @@
 import calls { Edit, Seen }
 import test_tabs { BrowserTab, css, open_tab }
 import server/scenarios { TestClient, anonymous, becomes_true }
-import ../share/tally { Outcome }
-import ./helpers { joined, listed, own_waits, retire, rows, told }
+import ./helpers { joined, listed, own_waits, report_waits, retire, rows, told }
 import ./main { play }
 import ./waits
 
@@ -67,23 +66,13 @@ test "a period is whole days on the counter's clock, including today" {
 
 // ## Through the page
 
-// Reports waits that began on the hour, each on another day in February.
-fn report_all(member: TestClient, counter_id: Str, hour: Str, waits: [(Int, Outcome)]) {
-  for i, (minutes, outcome) in waits {
-    (left, date) = ("{hour}:{minutes.zero_pad(2)}", "2027-02-{(i + 1).zero_pad(2)}")
-    member.send(Server.waits.add(told(counter_id, "{hour}:00", left, outcome: outcome, date: date)))
-  }
-}
-
 // By hand, the morning's share is 5/6 after 2 minutes, 5/9 after 8, 5/18 after 12, and 0 after 16.
 // So its typical wait is 12. Dropping those who gave up would give 8, and counting them as served,
 // 5. The afternoon's share falls to 2/3 after 10 minutes, and stays there.
 fn busy_post_office() -> Text {
   (post, ann) = (listed("Post office"), joined("ann"))
-  report_all(ann, post, "09", [
-    (2, :served), (4, :gave_up), (5, :gave_up), (8, :served), (12, :served), (16, :served),
-  ])
-  report_all(ann, post, "14", [(10, :served), (15, :gave_up), (20, :gave_up)])
+  report_waits(ann, post, :morning, [2, 8, 12, 16], gave_up: [4, 5])
+  report_waits(ann, post, :afternoon, [10], gave_up: [15, 20])
   post
 }
 
@@ -196,7 +185,7 @@ test "a visitor reads the curves at any minute, and the counts behind them" with
 test "a phone shows the whole of the table of minutes" with test_tabs {
   play(() => {
     post = listed("Post office")
-    report_all(joined("ann"), post, "09", [(10, :gave_up), (20, :served), (35, :served)])
+    report_waits(joined("ann"), post, :morning, [20, 35], gave_up: [10])
     tab = open_tab("/counters/{post}")
     for width in [360, 320] {
       tab.resize(width, 800)

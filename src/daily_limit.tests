@@ -2,9 +2,10 @@ import calls { Edit, Seen }
 import tasks
 import test_tabs { css }
 import server/scenarios { Reply, TestClient, anonymous, kill, start }
+import ../share/samples { many }
 import ./helpers {
-  bring_back, deleted, expect_undo_refused, in_january, invited, joined, limit_message, listed,
-  own_waits, signed_in, started,
+  bring_back, deleted, expect_undo_refused, invited, joined, limit_message, listed, made_up,
+  own_waits, report_waits, signed_in, started,
 }
 import ./main { play }
 import ./people
@@ -19,24 +20,20 @@ fn is_accepted(reply: Reply) -> Bool {
   reply.status() < 300
 }
 
-fn report_many(member: TestClient, counter_id: Str, count: Int) {
-  for i in 0..count { member.send(Server.waits.add(in_january(counter_id, i))) }
-}
-
-fn can_report(member: TestClient, counter_id: Str, number: Int) -> Bool {
-  is_accepted(member.post_call(Server.waits.add(in_january(counter_id, number))))
+fn can_report(member: TestClient, counter_id: Str, day: Int) -> Bool {
+  is_accepted(member.post_call(Server.waits.add(made_up(counter_id, day))))
 }
 
 test "a wait counts for 24 hours from when it was saved, through a correction and a restart"
     with scenarios {
   play(() => {
     (post, ann) = (listed("Post office"), joined("ann"))
-    first = in_january(post, 100)
+    first = made_up(post, 28)
     scenarios.wait(1h)
     ann.send(Server.waits.add(first))
     saved_at = scenarios.now()
     scenarios.wait(5h)
-    report_many(ann, post, 19)
+    report_waits(ann, post, :morning, many(19, 10))
     scenarios.wait(1h)
     gave_up = Report { ..first, outcome: :gave_up }
     expect ann.send(Server.waits.correct(own_waits(ann)[0].id, Edit.of(first, gave_up))) == gave_up
@@ -44,10 +41,10 @@ test "a wait counts for 24 hours from when it was saved, through a correction an
     start([])
 
     scenarios.wait(24h - 1s - 1ms * (scenarios.now() - saved_at))
-    expect not can_report(ann, post, 20)
-    scenarios.wait(1s)
-    expect can_report(ann, post, 20)
     expect not can_report(ann, post, 21)
+    scenarios.wait(1s)
+    expect can_report(ann, post, 21)
+    expect not can_report(ann, post, 22)
   })
 }
 
@@ -71,21 +68,21 @@ test "at the limit a timer runs on, and can be finished once a wait is deleted"
     with scenarios, test_tabs {
   play(() => {
     (post, ann) = (listed("Post office"), joined("ann"))
-    report_many(ann, post, 19)
+    report_waits(ann, post, :morning, many(19, 10))
     scenarios.wait(1h)
     _ = started(ann, post)
-    expect can_report(ann, post, 19)
+    expect can_report(ann, post, 20)
 
     scenarios.wait(7m)
     tab = ann.open_tab("/waits")
     tab.click("It's my turn")
     expect tab.is_visible(limit_message) and tab.texts(css(".elapsed")) == ["7 min"]
-    tab.click("Delete Post office, Jan 1, 9:00 AM")
+    tab.click("Delete Post office, Feb 10, 9:00 AM")
     tab.click("Delete")
     scenarios.wait(1m)
     tab.click("It's my turn")
     expect tab.is_visible("Counted as a wait of 8 min.") and own_waits(ann)[0].minutes == 8
-    expect not can_report(ann, post, 20)
+    expect not can_report(ann, post, 21)
   })
 }
 
@@ -93,7 +90,7 @@ test "at the limit a timer can be discarded" with scenarios {
   play(() => {
     (post, ann) = (listed("Post office"), joined("ann"))
     seen = started(ann, post)
-    report_many(ann, post, 20)
+    report_waits(ann, post, :morning, many(20, 10))
     ann.send(Server.timer.discard(seen))
     expect ann.send(Server.timer.current()) is none
   })
@@ -102,10 +99,10 @@ test "at the limit a timer can be discarded" with scenarios {
 test "when several devices send a 20th wait at once, just one is saved" with scenarios {
   play(() => {
     (post, ann) = (listed("Post office"), joined("ann"))
-    report_many(ann, post, 19)
+    report_waits(ann, post, :morning, many(19, 10))
     requests = [
-      ann.new_call(Server.waits.add(in_january(post, 19))),
-      signed_in("ann").new_call(Server.waits.add(in_january(post, 20))),
+      ann.new_call(Server.waits.add(made_up(post, 20))),
+      signed_in("ann").new_call(Server.waits.add(made_up(post, 21))),
       signed_in("ann").new_call(Server.timer.finish(started(ann, post), :served)),
     ]
     count = each(2, 3)
@@ -117,9 +114,9 @@ test "when several devices send a 20th wait at once, just one is saved" with sce
 test "a 20th wait that's sent again after a lost reply isn't refused" with scenarios {
   play(() => {
     (post, ann) = (listed("Post office"), joined("ann"))
-    report_many(ann, post, 19)
+    report_waits(ann, post, :morning, many(19, 10))
     for _ in 0..2 {
-      expect can_report(ann.with_header("idempotency-key", "k1"), post, 19)
+      expect can_report(ann.with_header("idempotency-key", "k1"), post, 20)
     }
 
     expect own_waits(ann).size == 20
@@ -130,14 +127,14 @@ test "an undo can't take a member past the limit, even beside a report from anot
     with scenarios {
   play(() => {
     (post, ann) = (listed("Post office"), joined("ann"))
-    report_many(ann, post, 20)
+    report_waits(ann, post, :morning, many(20, 10))
     bring_back(ann, deleted(ann, 10))
-    expect not can_report(ann, post, 20)
+    expect not can_report(ann, post, 21)
 
     made = deleted(ann, 10)
     requests = [
       ann.new_call(Server.undo.accept(made.wait_id, made.expires)),
-      signed_in("ann").new_call(Server.waits.add(in_january(post, 20))),
+      signed_in("ann").new_call(Server.waits.add(made_up(post, 21))),
     ]
     replies = simulate(only: [], () => tasks.map_index(2, i => requests[i].send()))
     expect replies.count(is_accepted) == 1 and own_waits(ann).size == 20
@@ -147,11 +144,11 @@ test "an undo can't take a member past the limit, even beside a report from anot
 test "at the limit an undo is refused, even of a wait that no longer counts" with scenarios {
   play(() => {
     (post, ann) = (listed("Post office"), joined("ann"))
-    ann.send(Server.waits.add(in_january(post, 100)))
+    ann.send(Server.waits.add(made_up(post, 28)))
     scenarios.wait(5m)
-    report_many(ann, post, 19)
+    report_waits(ann, post, :morning, many(19, 10))
     scenarios.wait(24h - 4m)
-    expect can_report(ann, post, 19)
+    expect can_report(ann, post, 20)
     made = deleted(ann, 10)
     expect_undo_refused(ann, made, limit_message)
 
@@ -183,11 +180,11 @@ test "waits from before the limit stay in their curves, and don't count toward i
     old_wait = copy own_waits(ann)[0]
     served = Report { ..old_wait.report, outcome: :served }
     _ = ann.send(Server.waits.correct(old_wait.id, Edit.of(old_wait.report, served)))
-    report_many(ann, post, 19)
+    report_waits(ann, post, :morning, many(19, 10))
     bring_back(ann, deleted(ann, old_wait.minutes))
-    expect can_report(ann, post, 19)
+    expect can_report(ann, post, 20)
     ann.send(Server.waits.delete(old_wait.id, Seen.of(served)))
-    expect not can_report(ann, post, 20) and own_waits(ann).size == 49
+    expect not can_report(ann, post, 21) and own_waits(ann).size == 49
   })
 }
 
@@ -236,9 +233,9 @@ fn check_against_model(steps: [(Member, Step)]) {
     oldest = own_waits(member).sorted_by(own => own.id[..]).first()
     match step {
       :flood | :report_one => for i in 0..(if step is :flood { 21 } else { 1 }) {
-        models[at].check_adding(
-          member.post_call(Server.waits.add(in_january(post, 21 * number + i)))
-        )
+        // Each step has 11 days of its own, so no two waits overlap.
+        report = made_up(post, -11 * number - i / 2, DayPart.all[i % 2])
+        models[at].check_adding(member.post_call(Server.waits.add(report)))
       }
       :start_timer => if member.send(Server.timer.current()) is none {
         expect is_accepted(member.post_call(Server.timer.start(post))) == models[at].may_add()

@@ -23,6 +23,7 @@ import ./reset
 import ./roles { Role }
 import ./timer { Running }
 import ./undo { Offer }
+import ./wait { Wait }
 import ./waits { OwnWait }
 
 // ## People
@@ -131,28 +132,33 @@ pub fn told(
   }
 }
 
-// Each number, up to 743, gives a wait that overlaps none of the others.
-pub fn in_january(counter_id: Str, number: Int) -> Report {
-  (day, hour) = ((number / 24 + 1).zero_pad(2), (number % 24).zero_pad(2))
-  told(counter_id, "{hour}:00", "{hour}:10", date: "2027-01-{day}")
+// `day` counts from February 1, which is 1, so 0 is January 31. A wait begins at 09:00 or 21:00, so
+// even the longest overlaps none from another day or another part of the day.
+pub fn made_up(
+  counter_id: Str,
+  day: Int,
+  part: DayPart = :morning,
+  minutes: Minutes = 10,
+  outcome: Outcome = :served,
+) -> Report {
+  joined = at("2027-01-31T09:00:00Z") + 24h * day + 12h * Int(part)
+  Report(Wait { counter_id, joined, minutes, outcome }, clock_of("UTC"))
 }
 
-// Has the admin report waits, one a day from the first of the month. They begin at midnight or at
-// noon, so even the longest never overlap.
+pub const january_1 = -30
+
+// Reports made-up waits of these lengths, one a day, with those that were given up last.
 pub fn report_waits(
+  member: TestClient,
   counter_id: Str,
   part: DayPart,
   served: [Minutes],
   gave_up: [Minutes] = [],
-  month: Str = "2027-02",
+  first_day: Int = 1,
 ) {
-  (admin, hour) = (signed_in("admin"), if part is :morning { 0 } else { 12 })
   for i, minutes in served + gave_up {
-    start = "{hour.zero_pad(2)}:00"
-    left = "{(hour + minutes / 60).zero_pad(2)}:{(minutes % 60).zero_pad(2)}"
     outcome: Outcome = if i < served.size { :served } else { :gave_up }
-    date = "{month}-{(i + 1).zero_pad(2)}"
-    admin.send(Server.waits.add(told(counter_id, start, left, outcome: outcome, date: date)))
+    member.send(Server.waits.add(made_up(counter_id, first_day + i, part, minutes, outcome)))
   }
 }
 
@@ -198,17 +204,24 @@ pub fn expect_undo_refused(member: TestClient, made: Offer, message: Str) {
 
 // ## Clocks
 
+pub fn at(text: Str) -> Moment { time.parse(text) else panic("not a moment") }
+
+// A scene starts just after 09:00 UTC on March 1, 2027.
+pub fn server_time() -> Moment { Moment.epoch() + 1ms * checkpoint().at }
+
+pub fn wait_until(moment: Moment) { scenarios.wait(moment - server_time()) }
+
 pub fn clock_of(name: Str) -> Zone { tzdata.load(name) else panic("not a zone") }
 
 // Each change in 2027, in one of the zones that make it at that moment and by those offsets.
 pub fn clock_changes() -> List<(Text, Moment)> {
-  new_year = time.parse("2027-01-01T00:00:00Z") else panic("not a moment")
+  new_year = at("2027-01-01T00:00:00Z")
   var changes = Map<(Moment, Int, Int), (Text, Moment)>()
   for name in tzdata.names() {
-    var clock = clock_of(name), at = new_year
-    while clock.next_change(at) is some(next) and next < new_year + 24h * 365 {
-      changes[(next, clock.offset_at(at).seconds, clock.offset_at(next).seconds)] = (name, next)
-      at = next
+    var clock = clock_of(name), last = new_year
+    while clock.next_change(last) is some(next) and next < new_year + 24h * 365 {
+      changes[(next, clock.offset_at(last).seconds, clock.offset_at(next).seconds)] = (name, next)
+      last = next
     }
   }
 

@@ -4,16 +4,16 @@ import test_tabs { BrowserTab, css, open_tab }
 import server/scenarios { becomes_true }
 import ../share/day_part { DayPart }
 import ../share/samples { each_of, many }
-import ./helpers { joined, listed, own_waits, report_waits, signed_in, started, told }
+import ./helpers { january_1, joined, listed, made_up, own_waits, report_waits, signed_in, started }
 import ./main { play }
 import ./waits { OwnWait }
 
 with scenarios
 
 fn mixed_counter() -> Text {
-  post = listed("Post office")
-  report_waits(post, :morning, [2, 5, 8, 16, 21, 33, 48], gave_up: [4, 12, 25])
-  report_waits(post, :afternoon, [20, 44], gave_up: [10, 35, 40, 50])
+  (post, admin) = (listed("Post office"), signed_in("admin"))
+  report_waits(admin, post, :morning, [2, 5, 8, 16, 21, 33, 48], gave_up: [4, 12, 25])
+  report_waits(admin, post, :afternoon, [20, 44], gave_up: [10, 35, 40, 50])
   post
 }
 
@@ -45,9 +45,9 @@ test "a typical wait has a range, and a warning if fewer than five were served" 
 
 test "what's said follows the period" with test_tabs {
   play(() => {
-    post = listed("Post office")
-    report_waits(post, :morning, each_of(1, 16))
-    report_waits(post, :afternoon, each_of(21, 36), month: "2027-01")
+    (post, admin) = (listed("Post office"), signed_in("admin"))
+    report_waits(admin, post, :morning, each_of(1, 16))
+    report_waits(admin, post, :afternoon, each_of(21, 36), first_day: january_1)
     tab = open_tab("/counters/{post}")
     for period in ["All time", "90 days"] {
       tab.click(period)
@@ -65,9 +65,9 @@ test "what's said follows the period" with test_tabs {
 
 test "a curve that stays above half has a range, and needs nobody to be served" with test_tabs {
   play(() => {
-    post = listed("Post office")
-    report_waits(post, :morning, many(5, 10))
-    report_waits(post, :afternoon, [], gave_up: many(9, 30))
+    (post, admin) = (listed("Post office"), signed_in("admin"))
+    report_waits(admin, post, :morning, many(5, 10))
+    report_waits(admin, post, :afternoon, [], gave_up: many(9, 30))
     tab = open_each_screen(post)
     expect summary(tab, :morning) == ["10 min", "Likely 10 min"]
     expect summary(tab, :afternoon) == ["No typical wait", "Likely 31 min or more"]
@@ -78,7 +78,7 @@ test "a curve that stays above half has a range, and needs nobody to be served" 
 test "an open screen loses a range and a verdict when a curve drops to four waits" with test_tabs {
   play(() => {
     (post, admin) = (listed("Post office"), signed_in("admin"))
-    for part in DayPart.all { report_waits(post, part, many(5, 10)) }
+    for part in DayPart.all { report_waits(admin, post, part, many(5, 10)) }
     tab = open_each_screen(post)
     expect summary(tab, :morning) == ["10 min", "Likely 10 min"]
     expect verdicts(tab) == ["No clear difference"]
@@ -93,15 +93,15 @@ test "an open screen loses a range and a verdict when a curve drops to four wait
 
 test "a correction changes the verdict on a visitor's open screen" with test_tabs {
   play(() => {
-    post = listed("Post office")
-    report_waits(post, :morning, each_of(4, 19))
-    report_waits(post, :afternoon, each_of(1, 16))
+    (post, admin) = (listed("Post office"), signed_in("admin"))
+    report_waits(admin, post, :morning, each_of(4, 19))
+    report_waits(admin, post, :afternoon, each_of(1, 16))
     tab = open_each_screen(post)
     expect tab.texts(css(".headline")) == ["11 min", "8 min"]
     expect verdicts(tab) == ["No clear difference"]
 
-    (wait, longer) = (morning_wait_of(4), told(post, "00:00", "00:20", date: "2027-02-01"))
-    _ = signed_in("admin").send(Server.waits.correct(wait.id, Edit.of(wait.report, longer)))
+    (wait, longer) = (morning_wait_of(4), made_up(post, 1, minutes: 20))
+    _ = admin.send(Server.waits.correct(wait.id, Edit.of(wait.report, longer)))
     expect becomes_true(5s, () => verdicts(tab) == ["Afternoons are quicker"])
   })
 }
@@ -112,9 +112,9 @@ test "mornings aren't called quicker unless their typical wait bears it out" wit
       (many(9, 1) + many(11, 20), many(11, 15) + many(9, 90), many(0, 0), "20 min, 15 min"),
       (many(4, 1) + many(6, 40), many(0, 0), many(9, 30), "40 min, No typical wait"),
     )
-    post = listed("Post office")
-    report_waits(post, :morning, mornings)
-    report_waits(post, :afternoon, served, gave_up: gave_up)
+    (post, admin) = (listed("Post office"), signed_in("admin"))
+    report_waits(admin, post, :morning, mornings)
+    report_waits(admin, post, :afternoon, served, gave_up: gave_up)
     tab = open_each_screen(post)
     expect tab.texts(css(".headline")).join(", ") == headlines
       and verdicts(tab) == ["No clear difference"]
@@ -123,11 +123,11 @@ test "mornings aren't called quicker unless their typical wait bears it out" wit
 
 test "with no reports in the period, there's no verdict" with test_tabs {
   play(() => {
-    post = listed("Post office")
+    (post, admin) = (listed("Post office"), signed_in("admin"))
     (home, own) = (open_tab("/"), open_tab("/counters/{post}"))
     expect verdicts(home).is_empty() and verdicts(own).is_empty()
 
-    report_waits(post, :morning, [10], month: "2027-01")
+    report_waits(admin, post, :morning, [10], first_day: january_1)
     for tab in [copy home, copy own] {
       expect becomes_true(5s, () => verdicts(tab) == ["Too few waits to compare"])
     }
@@ -146,9 +146,9 @@ test "a verdict has the color of the part of the day that it names, if any" with
       (many(5, 10), many(5, 10), ["", ""]),
       (many(5, 10), many(4, 30), ["", ""]),
     )
-    post = listed("Post office")
-    report_waits(post, :morning, mornings)
-    report_waits(post, :afternoon, afternoons)
+    (post, admin) = (listed("Post office"), signed_in("admin"))
+    report_waits(admin, post, :morning, mornings)
+    report_waits(admin, post, :afternoon, afternoons)
     tab = open_each_screen(post)
     expect verdicts(tab).size == 1
     for part in DayPart.all {
@@ -186,9 +186,9 @@ test "the chart marks each range apart from the other, and an open one runs on" 
 test "the axis reaches a range that begins after the longest wait, unless it's zoomed"
     with test_tabs {
   play(() => {
-    post = listed("Post office")
-    report_waits(post, :morning, [10, 20, 30, 40, 80])
-    report_waits(post, :afternoon, [], gave_up: many(9, 90))
+    (post, admin) = (listed("Post office"), signed_in("admin"))
+    report_waits(admin, post, :morning, [10, 20, 30, 40, 80])
+    report_waits(admin, post, :afternoon, [], gave_up: many(9, 90))
     tab = open_tab("/counters/{post}")
     expect tab.texts(css(".tick")).last() == "120 min"
     expect bar_span(tab, :morning, 120.0) == "10 to 80"
@@ -206,9 +206,9 @@ test "the axis reaches a range that begins after the longest wait, unless it's z
 // ## On a phone
 
 fn slowest_counter() -> Text {
-  permits = listed("Permit desk")
-  report_waits(permits, :morning, each_of(700, 711), gave_up: many(12, 100))
-  report_waits(permits, :afternoon, many(3, 0), gave_up: many(20, 719))
+  (permits, admin) = (listed("Permit desk"), signed_in("admin"))
+  report_waits(admin, permits, :morning, each_of(700, 711), gave_up: many(12, 100))
+  report_waits(admin, permits, :afternoon, many(3, 0), gave_up: many(20, 719))
   permits
 }
 
@@ -248,8 +248,8 @@ test "where two summaries share a row, a line never breaks inside a count" with 
 test "from 320 pixels up, a chart's labels stay apart" with test_tabs {
   set_time_limit(2m)
   play(() => {
-    post = listed("Post office")
-    report_waits(post, :morning, [each(30, 180, 719)])
+    (post, admin) = (listed("Post office"), signed_in("admin"))
+    report_waits(admin, post, :morning, [each(30, 180, 719)])
     tab = open_each_screen(post)
     for width in [320, 360, 384, 385, 740, 1280] {
       tab.resize(width, 800)

@@ -1,13 +1,13 @@
 import tasks
 import test_tabs { BrowserTab, css, open_tab }
-import time
 import server/scenarios { TestClient, anonymous, becomes_true, kill, wait }
 import ../share/samples { many }
 import ./counters
 import ./curves
 import ./earlier_release { play_after_upgrade }
 import ./helpers {
-  edit_counter, joined, listed, named, own_waits, report_waits, retire, signed_in, started, told,
+  at, edit_counter, january_1, joined, listed, named, own_waits, report_waits, retire, signed_in,
+  started, told, wait_until,
 }
 import ./main { play }
 import ./waits
@@ -194,16 +194,14 @@ test "no edit to a counter stops its timer's buttons, even while Discard is aski
 
 // Its mornings are too old for the 30-day view, and everyone gave up in its afternoons.
 fn new_york_counter() -> Text {
-  post = listed("Post office", zone: "America/New_York")
-  report_waits(post, :morning, many(3, 5) + many(3, 20) + many(3, 40), month: "2027-01")
-  report_waits(post, :afternoon, [], gave_up: many(9, 30))
+  (post, admin) = (listed("Post office", zone: "America/New_York"), signed_in("admin"))
+  report_waits(admin, post, :morning, many(3, 5) + many(3, 20) + many(3, 40), first_day: january_1)
+  report_waits(admin, post, :afternoon, [], gave_up: many(9, 30))
   post
 }
 
-// A scene starts just after 04:00 in New York. This waits until 10 seconds into a later minute.
-fn wait_until(time_of_day: Str) {
-  wait((time.parse("2027-03-01T{time_of_day}:10-05:00") else panic("not a time")) - Clock.now())
-}
+// A scene starts just after 04:00 in New York. This is 10 seconds into a later minute there.
+fn in_new_york(time_of_day: Str) -> Moment { at("2027-03-01T{time_of_day}:10-05:00") }
 
 fn timer_shows(tab: BrowserTab) -> List<Text> { tab.texts(css(".elapsed, .remaining")) }
 
@@ -211,11 +209,11 @@ test "a timer says how much longer, by the all-time curve for when the member jo
     with test_tabs {
   play(() => {
     (post, ann) = (new_york_counter(), joined("ann"))
-    wait_until("11:55")
+    wait_until(in_new_york("11:55"))
     tab = ann.open_tab("/counters/{post}")
     tab.click("30 days")
     tab.click("I'm in line now")
-    for (at, elapsed, line) in [
+    for (minute, elapsed, line) in [
       ("11:55", "0 min", "Typically 20 min more"),
       ("12:00", "5 min", "Typically 15 min more"),
       ("12:01", "6 min", "Typically 14 min more"),
@@ -223,11 +221,11 @@ test "a timer says how much longer, by the all-time curve for when the member jo
       ("12:15", "20 min", "Any minute now"),
       ("12:16", "21 min", "Too few have waited this long to say"),
     ] {
-      if at != "11:55" { wait_until(at) }
+      if minute != "11:55" { wait_until(in_new_york(minute)) }
       expect timer_shows(tab) == [elapsed, line]
     }
 
-    report_waits(post, :morning, [40, 40])
+    report_waits(signed_in("admin"), post, :morning, [40, 40])
     expect becomes_true(5s, () => timer_shows(tab) == ["21 min", "Typically 19 min more"])
     for screen in ["Counters", "My waits", "How it works"] {
       tab.click(screen)
@@ -239,14 +237,14 @@ test "a timer says how much longer, by the all-time curve for when the member jo
 test "a timer says when too many gave up, and changes nothing for a visitor" with test_tabs {
   play(() => {
     (post, bo) = (new_york_counter(), joined("bo"))
-    wait_until("12:00")
+    wait_until(in_new_york("12:00"))
     visitor = open_tab("/counters/{post}", browser: "visitor")
     (screen, figures) = (visitor.screen(), anonymous().send(Server.curves.overview()))
     (_, tab) = (started(bo, post), bo.open_tab("/"))
     expect timer_shows(tab) == ["0 min", "Too many gave up to say"]
-    wait_until("12:30")
+    wait_until(in_new_york("12:30"))
     expect timer_shows(tab) == ["30 min", "Too many gave up to say"]
-    wait_until("12:31")
+    wait_until(in_new_york("12:31"))
     expect timer_shows(tab) == ["31 min", "Too few have waited this long to say"]
 
     expect visitor.screen() == screen and anonymous().send(Server.curves.overview()) == figures
@@ -259,8 +257,8 @@ test "a timer says when too many gave up, and changes nothing for a visitor" wit
 test "the line follows a timer that another device replaces in the same minute" with test_tabs {
   play(() => {
     (post, bank, ann) = (listed("Post office"), listed("Bank", zone: "Asia/Tokyo"), joined("ann"))
-    report_waits(post, :morning, many(5, 10))
-    report_waits(bank, :afternoon, many(5, 25))
+    report_waits(signed_in("admin"), post, :morning, many(5, 10))
+    report_waits(signed_in("admin"), bank, :afternoon, many(5, 25))
     (first, tab) = (started(ann, post), ann.open_tab("/waits"))
     expect timer_shows(tab) == ["0 min", "Typically 10 min more"]
 

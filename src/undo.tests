@@ -4,11 +4,12 @@ import test_tabs { BrowserTab, css, open_tab }
 import server/saved_state
 import server/scenarios { TestClient, anonymous, becomes_true, kill, start, stored_rows }
 import ../share/period { Period }
-import ./counters { Details }
+import ../share/samples { each_of }
 import ./curves
 import ./helpers {
-  bring_back, counter_now, deleted, expect_undo_refused, invited, joined, listed, offered,
-  own_waits, retire, rows, saved_rows, sign_in_by_form, signed_in, started, told,
+  at, bring_back, counter_now, deleted, edit_counter, expect_undo_refused, invited, joined, listed,
+  named, offered, own_waits, report_waits, retire, rows, saved_rows, server_time, sign_in_by_form,
+  signed_in, started, told, wait_until,
 }
 import ./main { play }
 import ./manage
@@ -19,32 +20,16 @@ import ./waits
 
 with scenarios
 
-// Reports a wait from 09:00. Its day of February is its length, or else the last.
-fn report_wait(member: TestClient, counter_id: Str, minutes: Int, is_served: Bool = true) {
-  date = "2027-02-{min(minutes, 28).zero_pad(2)}"
-  report = told(counter_id, "09:00", "09:{minutes.zero_pad(2)}", date: date)
-  member.send(Server.waits.add(Report {
-    ..report,
-    outcome: if is_served { :served } else { :gave_up },
-  }))
-}
-
-fn at(text: Str) -> Moment { time.parse(text) else panic("not a moment") }
-
-fn scene_time() -> Moment { at("2027-03-01T09:00:00Z") + 1ms * scenarios.now() }
-
-fn wait_until(moment: Moment) { scenarios.wait(moment - scene_time()) }
-
 test "a deletion is offered for 10 minutes, through a restart, and is then forgotten" {
   play(() => {
     (post, ann) = (listed("Post office", zone: "Asia/Tokyo"), joined("ann"))
-    report_wait(ann, post, 12)
+    report_waits(ann, post, :morning, [12], first_day: 12)
     expect offered(ann) is none
 
-    began = scene_time()
+    began = server_time()
     made = deleted(ann, 12)
     expect "{made.counter_name} {made.date} {made.joined}" == "Post office 2027-02-12 09:00:00"
-    expect began <= made.expires - 10m <= scene_time()
+    expect began <= made.expires - 10m <= server_time()
     kill()
     start([])
     wait_until(made.expires - 1s)
@@ -57,19 +42,19 @@ test "a deletion is offered for 10 minutes, through a restart, and is then forgo
 test "a second deletion replaces the offer, and gets its own 10 minutes" {
   play(() => {
     (post, ann) = (listed("Post office"), joined("ann"))
-    for minutes in [10, 20] { report_wait(ann, post, minutes) }
+    report_waits(ann, post, :morning, [10, 20])
     _ = deleted(ann, 10)
     scenarios.wait(9m)
     second = deleted(ann, 20)
     scenarios.wait(9m)
-    expect offered(ann) == second and second.date.day == 20
+    expect offered(ann) == second and second.date.day == 2
   })
 }
 
 test "a correction or a discarded timer makes no offer, and leaves one as it is" {
   play(() => {
     (post, ann) = (listed("Post office"), joined("ann"))
-    for minutes in [10, 20] { report_wait(ann, post, minutes) }
+    report_waits(ann, post, :morning, [10, 20])
     earlier: Offer? = if each(true, false) { deleted(ann, 10) } else { none }
     own = copy own_waits(ann)[0]
     gave_up = Report { ..own.report, outcome: :gave_up }
@@ -90,7 +75,7 @@ const already_back = "That wait is already back in your list."
 test "an undo leaves every row as it was before the deletion, even through a crash" {
   play(() => {
     (post, ann) = (listed("Post office"), joined("ann"))
-    report_wait(ann, post, 12, is_served: false)
+    report_waits(ann, post, :morning, [], gave_up: [12])
     earlier = saved_rows()
     scenarios.wait(1h)
     made = deleted(ann, 12)
@@ -121,7 +106,7 @@ test "an undo is too late from the very moment that the 10 minutes are up" {
 test "an undo from two devices at once brings the wait back once" {
   play(() => {
     (post, ann) = (listed("Post office"), joined("ann"))
-    report_wait(ann, post, 12)
+    report_waits(ann, post, :morning, [12])
     made = deleted(ann, 12)
     undoing = Server.undo.accept(made.wait_id, made.expires)
     requests = [ann.new_call(undoing), signed_in("ann").new_call(undoing)]
@@ -136,7 +121,7 @@ test "an undo from two devices at once brings the wait back once" {
 test "an offer that's been used can't undo a later deletion of the same wait" {
   play(() => {
     (post, ann) = (listed("Post office"), joined("ann"))
-    report_wait(ann, post, 12)
+    report_waits(ann, post, :morning, [12])
     first = deleted(ann, 12)
     bring_back(ann, first)
     expect_undo_refused(ann, first, already_back)
@@ -173,8 +158,8 @@ test "a wait from the repeated hour comes back as it was, even when it's too old
 test "nobody else is offered a member's deletion, or can undo it" with test_tabs {
   play(() => {
     (post, ann, bo) = (listed("Post office"), joined("ann"), joined("bo"))
-    report_wait(ann, post, 12)
-    report_wait(bo, post, 20)
+    report_waits(ann, post, :morning, [12], first_day: 12)
+    report_waits(bo, post, :morning, [20], first_day: 2)
     anns = deleted(ann, 12)
     for other in [copy bo, invited("cy", :coordinator).0, signed_in("admin")] {
       expect offered(other) is none and offers(other.open_tab("/waits")).is_empty()
@@ -187,9 +172,9 @@ test "nobody else is offered a member's deletion, or can undo it" with test_tabs
     bos = deleted(bo, 20)
     expect_undo_refused(bo, anns, not_latest)
     expect_undo_refused(ann, bos, not_latest)
-    for (member, minutes) in [(ann, 12), (bo, 20)] {
+    for (member, day, minutes) in [(ann, 12, 12), (bo, 2, 20)] {
       tab = member.open_tab("/waits")
-      expect offers(tab) == offer_for(minutes)
+      expect offers(tab) == offer_for(day)
       tab.click("Undo")
       expect lengths(member) == [minutes]
     }
@@ -201,10 +186,10 @@ test "nobody else is offered a member's deletion, or can undo it" with test_tabs
 test "an undo is refused while it would overlap another of the member's waits" {
   play(() => {
     (post, ann) = (listed("Post office"), joined("ann"))
-    for minutes in [12, 20] { report_wait(ann, post, minutes) }
+    report_waits(ann, post, :morning, [12, 20])
     made = deleted(ann, 12)
     other = copy own_waits(ann)[0]
-    moved = told(post, "09:11", "09:31", date: "2027-02-12")
+    moved = told(post, "09:11", "09:31", date: "2027-02-01")
     _ = ann.send(Server.waits.correct(other.id, Edit.of(other.report, moved)))
     expect_undo_refused(
       ann,
@@ -221,7 +206,7 @@ test "an undo is refused while it would overlap another of the member's waits" {
 test "an undo is refused while its counter is retired" {
   play(() => {
     (post, ann) = (listed("Post office"), joined("ann"))
-    report_wait(ann, post, 12)
+    report_waits(ann, post, :morning, [12])
     if each(true, false) { retire(post) }
     made = deleted(ann, 12)
     retire(post)
@@ -233,18 +218,12 @@ test "an undo is refused while its counter is retired" {
   })
 }
 
-fn set_zone(counter_id: Str, zone: Str) {
-  details = counter_now(counter_id).details
-  _ = signed_in("admin")
-    .send(Server.manage.update(counter_id, Edit.of(details, Details { ..details, zone })))
-}
-
 test "an undo is refused while its counter is in another time zone" {
   play(() => {
     (post, ann) = (listed("Post office"), joined("ann"))
-    report_wait(ann, post, 12)
+    report_waits(ann, post, :morning, [12])
     (mine, made) = (own_waits(ann), deleted(ann, 12))
-    set_zone(post, "Asia/Tokyo")
+    edit_counter(post, named("Post office", "Asia/Tokyo"))
     expect offered(ann) == made
     expect_undo_refused(
       ann,
@@ -252,7 +231,7 @@ test "an undo is refused while its counter is in another time zone" {
       "That counter's time zone has changed, so the wait's times would be wrong.",
     )
 
-    set_zone(post, "UTC")
+    edit_counter(post, named("Post office", "UTC"))
     bring_back(ann, made)
     expect own_waits(ann) == mine
   })
@@ -291,7 +270,7 @@ fn morning(tab: BrowserTab) -> List<Text> {
 test "a deletion leaves a visitor's open screen, and an undo brings it back" with test_tabs {
   play(() => {
     (post, ann) = (listed("Post office"), joined("ann"))
-    for minutes in [5, 10, 15, 20, 12] { report_wait(ann, post, minutes, is_served: minutes != 12) }
+    report_waits(ann, post, :morning, [5, 10, 15, 20], gave_up: [12], first_day: 8)
     (visitor, tab) =
       (open_tab(if each(true, false) { "/" } else { "/counters/{post}" }), ann.open_tab("/waits"))
     (picture, list) = (visitor.screen(), rows(tab, 5))
@@ -311,7 +290,7 @@ test "a deletion leaves a visitor's open screen, and an undo brings it back" wit
 test "after a restart another device can undo, and the wait is like any other" with test_tabs {
   play(() => {
     (post, ann) = (listed("Post office"), joined("ann"))
-    report_wait(ann, post, 12)
+    report_waits(ann, post, :morning, [12], first_day: 12)
     _ = deleted(ann, 12)
     kill()
     start([])
@@ -336,7 +315,7 @@ test "after a restart another device can undo, and the wait is like any other" w
 test "the offer leaves an open screen after 10 minutes, and a late undo is told so" with test_tabs {
   play(() => {
     (post, ann) = (listed("Post office"), joined("ann"))
-    report_wait(ann, post, 12)
+    report_waits(ann, post, :morning, [12], first_day: 12)
     (tab, phone) = (ann.open_tab("/waits"), ann.open_tab("/waits", browser: "phone"))
     made = deleted(ann, 12)
     wait_until(made.expires - 1s)
@@ -355,15 +334,15 @@ test "only the latest deletion is offered, and an earlier offer brings back noth
     with test_tabs {
   play(() => {
     (post, ann) = (listed("Post office"), joined("ann"))
-    for minutes in [10, 20, 30] { report_wait(ann, post, minutes) }
+    report_waits(ann, post, :morning, [10, 20, 30])
     (tab, phone) = (ann.open_tab("/waits"), ann.open_tab("/waits", browser: "phone"))
-    delete_on(tab, 10)
-    expect becomes_true(5s, () => offers(phone) == offer_for(10))
+    delete_on(tab, 1)
+    expect becomes_true(5s, () => offers(phone) == offer_for(1))
     phone.set_network(:late_request(2s), only: "undo/accept")
     phone.click("Undo")
-    delete_on(tab, 28)
+    delete_on(tab, 3)
     expect becomes_true(5s, () => phone.is_visible(not_latest))
-    expect offers(tab) == offer_for(28) and lengths(ann) == [20]
+    expect offers(tab) == offer_for(3) and lengths(ann) == [20]
 
     tab.click("Undo")
     expect becomes_true(5s, () => offers(phone).is_empty())
@@ -374,7 +353,7 @@ test "only the latest deletion is offered, and an earlier offer brings back noth
 test "a correction that a deletion closed doesn't reopen when the wait comes back" with test_tabs {
   play(() => {
     (post, ann) = (listed("Post office"), joined("ann"))
-    report_wait(ann, post, 12)
+    report_waits(ann, post, :morning, [12], first_day: 12)
     tab = ann.open_tab("/waits")
     tab.click("Correct Post office, Feb 12, 9:00 AM")
     _ = deleted(ann, 12)
@@ -387,7 +366,7 @@ test "a correction that a deletion closed doesn't reopen when the wait comes bac
 test "an undo happens once, whatever the network does" with test_tabs {
   play(() => {
     (post, ann) = (listed("Post office"), joined("ann"))
-    report_wait(ann, post, 12)
+    report_waits(ann, post, :morning, [12])
     (_, tab) = (deleted(ann, 12), ann.open_tab("/waits"))
     tab.set_network(each(:lost_request(1), :lost_reply(1), :repeat(5s)))
     tab.click("Undo")
@@ -400,10 +379,10 @@ test "at 320 pixels the offer shows whole, even from the end of a long list" wit
   play(() => {
     name = each(Text("Post office"), "W".repeat(60))
     (post, ann) = (listed(name), joined("ann"))
-    for minutes in 21..=28 { report_wait(ann, post, minutes) }
+    report_waits(ann, post, :morning, each_of(21, 28))
     tab = ann.open_tab("/waits")
     tab.resize(320, 640)
-    tab.click("Delete {name}, Feb 21, 9:00 AM")
+    tab.click("Delete {name}, Feb 1, 9:00 AM")
     tab.click("Delete")
     expect not tab.overflows_horizontally(css("html, .offer .card, .offer p, .offer button"))
 

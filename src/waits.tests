@@ -2,11 +2,12 @@ import tasks
 import test_tabs { BrowserTab, css, open_tab }
 import server/saved_state
 import server/scenarios { TestClient, anonymous, becomes_true, kill, start }
+import ../share/samples { many }
 import ./counters { Details }
 import ./curves
 import ./helpers {
-  clock_changes, counter_now, in_january, invited, joined, limit_message, listed, own_waits, retire,
-  rows, sign_in_by_form, signed_in, started, told,
+  clock_changes, counter_now, invited, joined, limit_message, listed, made_up, own_waits,
+  report_waits, retire, rows, sign_in_by_form, signed_in, started, told,
 }
 import ./main { play }
 import ./manage
@@ -265,10 +266,8 @@ test "a member's 21st wait in 24 hours is refused, and nobody else's is" with te
   play(() => {
     (post, permits, ann) = (listed("Post office"), listed("Permit desk"), joined("ann"))
     scenarios.wait(1h)
-    for i in 0..20 {
-      ann.send(Server.waits.add(in_january(if i < 12 { post } else { permits }, i)))
-    }
-
+    report_waits(ann, post, :morning, many(12, 10))
+    report_waits(ann, permits, :afternoon, many(8, 10))
     pictures = anonymous().send(Server.curves.overview())
 
     tab = ann.open_tab("/report?counter={post}")
@@ -281,9 +280,9 @@ test "a member's 21st wait in 24 hours is refused, and nobody else's is" with te
     expect tab.is_visible(limit_message) and ann.send(Server.timer.current()) is none
     expect anonymous().send(Server.curves.overview()) == pictures
 
-    joined("bo").send(Server.waits.add(in_january(post, 0)))
+    joined("bo").send(Server.waits.add(made_up(post, 1)))
     for staff in [invited("cy", :coordinator).0, signed_in("admin")] {
-      for i in 0..25 { staff.send(Server.waits.add(in_january(post, i))) }
+      report_waits(staff, post, :morning, many(25, 10))
       expect staff.send(Server.timer.finish(started(staff, post), :served)) == 0
     }
   })
