@@ -3,6 +3,7 @@ import tasks
 import test_tabs { css }
 import server/scenarios { Reply, TestClient, anonymous, kill, start }
 import ../share/samples { many }
+import ./earlier_releases { before_daily_limit, play_after_upgrade }
 import ./helpers {
   bring_back, deleted, expect_undo_refused, invited, joined, limit_message, listed, made_up,
   own_waits, report_waits, signed_in, started,
@@ -158,10 +159,7 @@ test "at the limit an undo is refused, even of a wait that no longer counts" wit
   })
 }
 
-// The release before the limit saved these files, as a scene began. Ann had just reported mornings
-// of 1 to 30 minutes, giving up on every fifth, and that release gave these shares.
-const old_files = embed "before_the_limit/"
-
+// The release before the limit gave these for the waits that it saved.
 const old_shares = [
   1000000, 966667, 933334, 900000, 866667, 866667, 832000, 797334, 762667, 728000, 728000, 691600,
   655200, 618800, 582400, 582400, 543574, 504747, 465920, 427094, 427094, 384384, 341675, 298966,
@@ -169,10 +167,7 @@ const old_shares = [
 ]
 
 test "waits from before the limit stay in their curves, and don't count toward it" with scenarios {
-  scenarios.run(main.main, autostart: false, () => {
-    for (name, bytes) in old_files { scenarios.write_file("data/{name}", bytes) }
-    scenarios.wait(1h)
-    start([])
+  play_after_upgrade(before_daily_limit, () => {
     picture = copy anonymous().send(Server.curves.overview())[0]
     expect picture.morning.shares == old_shares and picture.morning.typical == 18
 

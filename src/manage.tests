@@ -2,7 +2,7 @@ import tasks
 import test_tabs { css, open_blank_tab, open_tab, role }
 import server/scenarios { anonymous }
 import ./curves
-import ./earlier_release { play_after_upgrade }
+import ./earlier_releases { before_invitation_senders, play_after_upgrade }
 import ./helpers {
   counter_now, edit_counter, invited, joined, listed, named, own_waits, retire, sign_in_by_form,
   signed_in, started, told,
@@ -306,7 +306,7 @@ test "just UTC and the names with a slash, outside Etc/, are offered and accepte
 
 // The release that saved this counter gave these times and shares.
 test "a counter that's already in EST keeps it, and works as before" with test_tabs {
-  play_after_upgrade(() => {
+  play_after_upgrade(before_invitation_senders, () => {
     scenarios.wait(48h)  // so that the saved files forget the calls that made them
     (ann, picture) = (signed_in("ann"), copy anonymous().send(Server.curves.overview())[0])
     post = picture.counter.id

@@ -1,7 +1,7 @@
 import tasks
 import test_tabs { css, open_tab }
 import server/scenarios { TestClient, anonymous, checkpoint }
-import ./earlier_release { play_after_upgrade }
+import ./earlier_releases { before_invitation_senders, play_after_upgrade }
 import ./helpers { id_of, invited, joined, mailed_code, signed_in }
 import ./main { play }
 import ./people
@@ -120,7 +120,7 @@ test "an invitation is withdrawn even if its guest has since been promoted or di
 }
 
 test "an invitation from before senders were recorded stays" with scenarios {
-  play_after_upgrade(() => {
+  play_after_upgrade(before_invitation_senders, () => {
     admin = signed_in("admin")
     admin.send(Server.people.set_disabled(id_of(admin, "bo"), true))
     expect link_works("d6d73145832943d749921c89b21bc99n")

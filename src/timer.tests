@@ -4,7 +4,7 @@ import server/scenarios { TestClient, anonymous, becomes_true, kill, wait }
 import ../share/samples { many }
 import ./counters
 import ./curves
-import ./earlier_release { play_after_upgrade }
+import ./earlier_releases { before_invitation_senders, play_after_upgrade }
 import ./helpers {
   at, edit_counter, january_1, joined, listed, named, own_waits, report_waits, retire, signed_in,
   started, told, wait_until,
@@ -63,7 +63,7 @@ test "a timer lasts through a restart, and two devices can't both finish it" {
 }
 
 test "a timer lasts through an upgrade" {
-  play_after_upgrade(() => {
+  play_after_upgrade(before_invitation_senders, () => {
     ann = signed_in("ann")
     running = ann.send(Server.timer.current()) else panic("it was left running")
 
