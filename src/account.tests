@@ -2,8 +2,21 @@ import test_tabs { BrowserTab, open_tab }
 import server/scenarios {
   Checkpoint, Reply, TestClient, anonymous, as_user, becomes_true, checkpoint, last_as_reply,
 }
-import ./helpers { joined, mailed_code, post_join, sign_in_by_form }
+import ./helpers { join_by_form, joined, mailed_code, post_join, sign_in_by_form }
 import ./main { play }
+
+test "a visitor joins from the first screen, and signs out" with scenarios, test_tabs {
+  play(() => {
+    tab = open_tab("/")
+    tab.click("Sign in or join")
+    join_by_form(tab, "ann")
+    expect tab.address() == "/" and tab.is_visible("Account menu for ann")
+
+    tab.click("Account menu for ann")
+    tab.click("Sign out")
+    expect tab.is_visible("Sign in or join") and not tab.is_visible("Account menu for ann")
+  })
+}
 
 test "signing in takes the right password, which its owner can change" with scenarios, test_tabs {
   play(() => {

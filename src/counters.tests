@@ -1,20 +1,48 @@
-import test_tabs { open_tab }
+// The list of counters on the first screen, and its search.
+import test_tabs { css, open_tab }
 import server/scenarios
-import ./helpers { join_by_form }
+import ./helpers { named, signed_in }
 import ./main { play }
+import ./manage
+import ./spellings { Spelling, Word, spelled }
 
 with scenarios
 
-test "a visitor sees that no counters are listed yet, and can join" with test_tabs {
+test "a visitor sees that no counters are listed yet" with test_tabs {
   play(() => {
-    tab = open_tab("/")
-    expect tab.is_visible("No counters are listed yet")
-    tab.click("Sign in or join")
-    join_by_form(tab, "ann")
-    expect tab.address() == "/" and tab.is_visible("Account menu for ann")
+    expect open_tab("/").is_visible("No counters are listed yet")
+  })
+}
 
-    tab.click("Account menu for ann")
-    tab.click("Sign out")
-    expect tab.is_visible("Sign in or join") and not tab.is_visible("Account menu for ann")
+test "a counter is found by its name and address as they're shown" with test_tabs {
+  play(() => {
+    details = Details { ..named("Post  office"), address: "1\u{a0}Ma\u{200b}in Street" }
+    _ = signed_in("admin").send(Server.manage.add(details))
+    tab = open_tab("/")
+    for search in ["Post office", "post   office", "1 main street"] {
+      tab.type("Find a counter", search)
+      expect tab.count(css("article")) == 1
+    }
+
+    tab.type("Find a counter", "Postoffice")
+    expect tab.count(css("article")) == 0 and tab.is_visible("No counter matches “Postoffice”.")
+  })
+}
+
+test "a search finds a counter just when it has its words, however either is spelled" (
+  words: [Word; 2],
+  other_words: [Word; 2],
+  saved: Spelling,
+  typed: Spelling,
+) with test_tabs {
+  play(() => {
+    (admin, text) = (signed_in("admin"), spelled(words, saved))
+    _ = admin.send(Server.manage.add(named(text)))
+    _ = admin.send(Server.manage.add(Details { ..named("Bank"), address: text }))
+    for sought in [words, other_words] {
+      screen: Url = "/?search={spelled(sought, typed)}"
+      is_there = "{words[0].name} {words[1].name}".contains("{sought[0].name} {sought[1].name}")
+      expect open_tab(screen).count(css("article")) == if is_there { 2 } else { 0 }
+    }
   })
 }

@@ -8,7 +8,7 @@ import ./helpers {
   signed_in, started, told,
 }
 import ./main { play }
-import ./people
+import ./spellings { Gap, Spelling, Unseen, Word, spelled }
 import ./timer
 import ./waits
 
@@ -144,34 +144,6 @@ test "a second space doesn't make a name a new one" {
 
 // ## Names that look alike
 
-table Gap        | text: Str {
-  space          | " "
-  two_spaces     | "  "
-  tab            | "\t"
-  line_break     | "\n"
-  no_break_space | "\u{a0}"
-  thin_space     | "\u{2009}"
-}
-
-// What can come along unseen when a name is pasted.
-table Unseen       | text: Str {
-  nothing          | ""
-  zero_width_space | "\u{200b}"
-  soft_hyphen      | "\u{ad}"
-  direction_mark   | "\u{200e}"
-  word_joiner      | "\u{2060}"
-  byte_order_mark  | "\u{feff}"
-}
-
-type Word = post | office | postoffice
-data Spelling { gap: Gap, unseen: Unseen, is_upper: Bool }
-
-fn spelled(words: [Word], spelling: Spelling) -> Text {
-  (gap, unseen) = (spelling.gap.text, spelling.unseen.text)
-  name = words.map(word => "{unseen}{word.name}{unseen}").join(gap)
-  if spelling.is_upper { name.upper_ascii() } else { name }
-}
-
 fn accepts(names: [Text]) -> Bool {
   var db = state.empty_state()
   for i, name in names {
@@ -195,50 +167,6 @@ test "a second counter is accepted just when its name has other words" (
 test "a name has to show something" (gap: Gap, unseen: Unseen) {
   name: Text = "{unseen.text}{gap.text}{unseen.text}"
   expect state.CounterName.of(name) is none or not accepts([name])
-}
-
-test "a counter is found by its name and address as they're shown" with test_tabs {
-  play(() => {
-    details = Details { ..named("Post  office"), address: "1\u{a0}Ma\u{200b}in Street" }
-    _ = signed_in("admin").send(Server.manage.add(details))
-    tab = open_tab("/")
-    for search in ["Post office", "post   office", "1 main street"] {
-      tab.type("Find a counter", search)
-      expect tab.count(css("article")) == 1
-    }
-
-    tab.type("Find a counter", "Postoffice")
-    expect tab.count(css("article")) == 0 and tab.is_visible("No counter matches “Postoffice”.")
-  })
-}
-
-test "a search finds a counter just when it has its words, however either is spelled" (
-  words: [Word; 2],
-  other_words: [Word; 2],
-  saved: Spelling,
-  typed: Spelling,
-) with test_tabs {
-  play(() => {
-    (admin, text) = (signed_in("admin"), spelled(words, saved))
-    _ = admin.send(Server.manage.add(named(text)))
-    _ = admin.send(Server.manage.add(Details { ..named("Bank"), address: text }))
-    for sought in [words, other_words] {
-      screen: Url = "/?search={spelled(sought, typed)}"
-      is_there = "{words[0].name} {words[1].name}".contains("{sought[0].name} {sought[1].name}")
-      expect open_tab(screen).count(css("article")) == if is_there { 2 } else { 0 }
-    }
-  })
-}
-
-test "a person is found by their name as it's shown" (saved: Spelling) with test_tabs {
-  play(() => {
-    (admin, name) = (signed_in("admin"), "Ma{saved.unseen.text}ry{saved.gap.text}Lee")
-    admin.send(Server.people.invite(name, "guest@example.com", :member))
-    tab = admin.open_tab("/people")
-    tab.type("Find a person", "mary lee")
-    scenarios.wait(2s)
-    expect tab.texts(css("tbody .status")) == ["Invited"]
-  })
 }
 
 // ## Time zones

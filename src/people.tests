@@ -7,6 +7,7 @@ import ./main { play }
 import ./people
 import ./reset
 import ./roles { Role }
+import ./spellings { Spelling }
 
 test "an admin invites a coordinator, demotes them, and disables them" with scenarios, test_tabs {
   play(() => {
@@ -47,6 +48,17 @@ test "an admin can disable another, even the first, but not themselves" with sce
     ann.send(Server.people.set_disabled(id_of(ann, "admin"), true))
     expect first.send(Server.people.list()) fails e and e.kind is :signed_out
     expect ann.send(Server.people.set_disabled(ann_id, true)) fails e and e.kind is :forbidden
+  })
+}
+
+test "a person is found by their name as it's shown" (saved: Spelling) with scenarios, test_tabs {
+  play(() => {
+    (admin, name) = (signed_in("admin"), "Ma{saved.unseen.text}ry{saved.gap.text}Lee")
+    admin.send(Server.people.invite(name, "guest@example.com", :member))
+    tab = admin.open_tab("/people")
+    tab.type("Find a person", "mary lee")
+    scenarios.wait(2s)
+    expect tab.texts(css("tbody .status")) == ["Invited"]
   })
 }
 
