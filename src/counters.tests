@@ -1,7 +1,7 @@
 // The list of counters on the first screen, and its search.
 import test_tabs { css, open_tab }
 import server/scenarios
-import ./helpers { named, signed_in }
+import ./helpers { edit_counter, listed, named, retire, signed_in }
 import ./main { play }
 import ./manage
 import ./spellings { Spelling, Word, spelled }
@@ -11,6 +11,33 @@ with scenarios
 test "a visitor sees that no counters are listed yet" with test_tabs {
   play(() => {
     expect open_tab("/").is_visible("No counters are listed yet")
+  })
+}
+
+test "an address that leads nowhere says so, and links to the counters" with test_tabs {
+  play(() => {
+    for (address, message) in [
+      ("/counters/missing", "There's no such counter."),
+      ("/nowhere", "There's nothing at this address."),
+    ] {
+      tab = open_tab("/")
+      tab.visit(address)
+      expect tab.texts(css("h1")) == [message] and tab.attribute("See all counters", "href") == "/"
+    }
+  })
+}
+
+test "a search leaves out opening hours, and finds a retired counter" with test_tabs {
+  play(() => {
+    edit_counter(listed("Post office"), Details { ..named("Post office"), hours: "Weekdays" })
+    retire(listed("Old depot"))
+    tab = open_tab("/")
+    tab.type("Find a counter", "weekdays")
+    expect tab.is_visible("No counter matches “weekdays”.")
+    tab.type("Find a counter", "depot")
+    expect tab.count(css("article")) == 0 and not tab.screen().contains("No counter matches")
+    expect tab.has_text(css(".retired"), "Retired:")
+      and tab.texts(css(".retired a")) == ["Old depot"]
   })
 }
 

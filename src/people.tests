@@ -42,6 +42,22 @@ test "coordinators can't give a role, or change their equals or an admin" with s
   })
 }
 
+test "a coordinator can only disable a member, or withdraw their invitation"
+    with scenarios, test_tabs {
+  play(() => {
+    (cy, _) = invited("cy", :coordinator)
+    cy.send(Server.people.invite("di", "di@example.com", :member))
+    tab = cy.open_tab("/people")
+    expect tab.texts(css("tbody td:first-child")) == ["Admin", "cy", "di"]
+    for name in ["admin", "cy"] { expect not tab.is_visible("Change {name}@example.com") }
+
+    tab.click("Change di@example.com")
+    expect tab.texts(test_tabs.role(:menuitem)) == ["Disable", "Withdraw the invitation"]
+    tab.click("Withdraw the invitation")
+    expect tab.texts(css("tbody td:first-child")) == ["Admin", "cy"]
+  })
+}
+
 test "an admin can disable another, even the first, but not themselves" with scenarios {
   play(() => {
     ((ann, ann_id), first) = (invited("ann", :admin), signed_in("admin"))

@@ -6,8 +6,8 @@ import ./counters
 import ./curves
 import ./earlier_releases { before_invitation_senders, play_after_upgrade }
 import ./helpers {
-  at, edit_counter, january_1, joined, listed, named, own_waits, report_waits, retire, signed_in,
-  started, told, wait_until,
+  at, edit_counter, january_1, joined, listed, named, own_waits, report_waits, retire, rows,
+  signed_in, started, told, wait_until,
 }
 import ./main { play }
 import ./waits
@@ -135,6 +135,45 @@ test "a timer that was forgotten, or whose counter is retired, can only be disca
     expect ann.send(Server.timer.finish(seen, :served)) fails e and e.message.contains("12 hours")
     ann.send(Server.timer.discard(seen))
     expect started(ann, post) fails e and e.message.contains("retired")
+  })
+}
+
+test "a timer can be finished in the last minute of its 12 hours" with test_tabs {
+  play(() => {
+    (post, ann) = (listed("Post office"), joined("ann"))
+    _ = started(ann, post)
+    wait_until(at("2027-03-01T20:59:30Z"))
+    tab = ann.open_tab("/waits")
+    tab.click("I'm giving up")
+    expect tab.is_visible("Counted as a wait of at least 719 min.")
+    expect rows(tab, 3) == ["Post office | Mar 1, 2027 | 9:00 AM to 8:59 PM"]
+  })
+}
+
+test "a timer that has run for 12 hours saves nothing, and stays" with test_tabs {
+  play(() => {
+    (post, ann) = (listed("Post office"), joined("ann"))
+    seen = started(ann, post)
+    wait_until(at("2027-03-01T21:00:10Z"))
+    tab = ann.open_tab("/waits")
+    tab.click("I'm giving up")
+    expect tab.is_visible("This timer has run for 12 hours. Discard it, and report the wait.")
+    expect own_waits(ann).is_empty() and ann.send(Server.timer.current()) == seen.value
+  })
+}
+
+test "a timer can't be finished while the server's clock is before its start" with test_tabs {
+  play(() => {
+    (post, ann) = (listed("Post office"), joined("ann"))
+    (seen, tab) = (started(ann, post), ann.open_tab("/waits"))
+    scenarios.move_clock(-5m)
+    tab.click("It's my turn")
+    expect tab.is_visible("The server's clock was set back. Try again shortly.")
+    expect own_waits(ann).is_empty() and ann.send(Server.timer.current()) == seen.value
+
+    wait_until(at("2027-03-01T09:03:10Z"))
+    tab.click("It's my turn")
+    expect own_waits(ann).map(own => own.minutes) == [3]
   })
 }
 

@@ -71,6 +71,8 @@ fn lengths(member: TestClient) -> List<Int> { own_waits(member).map(own => own.m
 const too_late = "It's too late to undo that."
 const not_latest = "Only your latest deletion can be undone."
 const already_back = "That wait is already back in your list."
+const retired = "That counter has been retired, so it takes no new waits."
+const zone_has_changed = "That counter's time zone has changed, so the wait's times would be wrong."
 
 test "an undo leaves every row as it was before the deletion, even through a crash" {
   play(() => {
@@ -210,7 +212,7 @@ test "an undo is refused while its counter is retired" {
     if each(true, false) { retire(post) }
     made = deleted(ann, 12)
     retire(post)
-    expect_undo_refused(ann, made, "That counter has been retired, so it takes no new waits.")
+    expect_undo_refused(ann, made, retired)
 
     signed_in("admin").send(Server.manage.set_retired(Seen.of(counter_now(post)), false))
     bring_back(ann, made)
@@ -225,11 +227,7 @@ test "an undo is refused while its counter is in another time zone" {
     (mine, made) = (own_waits(ann), deleted(ann, 12))
     edit_counter(post, named("Post office", "Asia/Tokyo"))
     expect offered(ann) == made
-    expect_undo_refused(
-      ann,
-      made,
-      "That counter's time zone has changed, so the wait's times would be wrong.",
-    )
+    expect_undo_refused(ann, made, zone_has_changed)
 
     edit_counter(post, named("Post office", "UTC"))
     bring_back(ann, made)
@@ -247,6 +245,19 @@ test "an undo is refused while the server's clock says that the wait hasn't ende
     scenarios.wait(5m)
     bring_back(ann, made)
     expect lengths(ann) == [12]
+  })
+}
+
+test "where several rules refuse an undo, the reason is the counter's before the clock's" {
+  play(() => {
+    (post, ann) = (listed("Post office"), joined("ann"))
+    ann.send(Server.waits.add(told(post, "08:48", "09:00", date: "2027-03-01")))
+    made = deleted(ann, 12)
+    scenarios.move_clock(-5m)
+    edit_counter(post, named("Post office", "Asia/Tokyo"))
+    expect_undo_refused(ann, made, zone_has_changed)
+    retire(post)
+    expect_undo_refused(ann, made, retired)
   })
 }
 
@@ -284,6 +295,19 @@ test "a deletion leaves a visitor's open screen, and an undo brings it back" wit
     tab.click("Undo")
     expect offers(tab).is_empty() and rows(tab, 5) == list
     expect becomes_true(5s, () => visitor.screen() == picture)
+  })
+}
+
+test "an open offer follows its counter's new name, and still works" with test_tabs {
+  play(() => {
+    (post, ann) = (listed("Post ofice"), joined("ann"))
+    ann.send(Server.waits.add(told(post, "09:00", "09:20")))
+    (_, tab) = (deleted(ann, 20), ann.open_tab("/waits"))
+    expect offers(tab) == ["Deleted your wait at Post ofice on Feb 26, 2027, 9:00 AM."]
+    edit_counter(post, named("Post office"))
+    expect becomes_true(5s, () => offers(tab) == offer_for(26))
+    tab.click("Undo")
+    expect rows(tab, 5) == ["Post office | Feb 26, 2027 | 9:00 AM to 9:20 AM | 20 min | Served"]
   })
 }
 

@@ -224,6 +224,24 @@ test "correcting only the times of a wait that was given up doesn't make it serv
   })
 }
 
+test "a wait that's moved to a counter in another time zone keeps its clock times" with test_tabs {
+  play(() => {
+    (post, bank, ann) = (listed("Post office"), listed("Bank", zone: "Asia/Tokyo"), joined("ann"))
+    ann.send(Server.waits.add(told(post, "09:00", "09:20")))
+    tab = ann.open_tab("/waits")
+    tab.click("Correct Post office, Feb 26, 9:00 AM")
+    tab.type("Counter", "Bank")
+    expect tab.is_visible("Use the counter's own clock (Asia/Tokyo).")
+    tab.click("Save")
+    expect rows(tab, 5) == ["Bank | Feb 26, 2027 | 9:00 AM to 9:20 AM | 20 min | Served"]
+
+    tab.visit("/counters/{bank}")
+    expect tab.texts(css(".headline")) == ["20 min", "No reports"]
+    tab.visit("/counters/{post}")
+    expect tab.texts(css(".headline")) == ["No reports", "No reports"]
+  })
+}
+
 test "a report needs an ending and sensible times, and what was typed stays" with test_tabs {
   play(() => {
     (post, ann) = (listed("Post office"), joined("ann"))
