@@ -15,10 +15,6 @@ pub fn State.has_waits(self, counter_id: Str) -> Bool {
   @waits.count_by(it => it.counter, counter_id) > 0
 }
 
-fn State.takes_waits(self, counter_id: Str) -> Bool {
-  @counters.get(counter_id) is some(counter) and not counter.is_retired
-}
-
 // ## Everyone's waits
 
 // This is all that leaves this module about other people's waits: how long each was, and how it
