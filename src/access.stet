@@ -1,5 +1,5 @@
 // Who may see and do what. The tables about waits are private to State, so queries and mutations
-// can only reach them through these functions.
+// can only reach them through these functions and those in deletions.stet.
 part of state
 
 // ## Counters
@@ -13,6 +13,12 @@ pub fn State.counter(self, id: Str) -> Counter {
 
 pub fn State.has_waits(self, counter_id: Str) -> Bool {
   @waits.count_by(it => it.counter, counter_id) > 0
+}
+
+fn Counter.check_takes_waits(self) {
+  if @is_retired {
+    fail calls.invalid("That counter has been retired, so it takes no new waits.")
+  }
 }
 
 // ## Everyone's waits
@@ -75,42 +81,30 @@ pub fn State.own_wait(self, tx: saved_state.Tx, id: Str) -> Wait {
 }
 
 pub fn State.add_wait(edit self, edit tx: saved_state.Tx, wait: Wait) {
-  spec counted = @recent_ids(tx.user_id, tx.now)
   id = tx.new_id()
-  @check_takes_waits(wait.counter_id)
+  @insert_wait(tx, id, wait, tx.now)
+}
+
+// A member gains a wait only here, whether it's reported, timed or brought back.
+fn State.insert_wait(edit self, tx: saved_state.Tx, id: Str, wait: Wait, first_saved: Moment?) {
+  spec counted = @recent_ids(tx.user_id, tx.now)
+  @counter(wait.counter_id).check_takes_waits()
   @check_no_overlap(tx.user_id, id, wait)
   @check_under_limit(tx)
   @waits.insert(id, wait)
   @reporters.insert(id, tx.user_id)
-  @first_saved.insert(id, tx.now)
-  proof same_ids(@recent_ids(tx.user_id, tx.now), counted + [id])
+  if first_saved is some(saved) { @first_saved.put(id, saved) } else { @first_saved.remove(id) }
+  spec is_recent = first_saved is some(saved) and tx.now - saved < 24h
+  proof same_ids(@recent_ids(tx.user_id, tx.now), if is_recent { counted + [id] } else { counted })
 }
 
 pub fn State.correct_wait(edit self, tx: saved_state.Tx, id: Str, wait: Wait) {
-  if @own_wait(tx, id).counter_id != wait.counter_id { @check_takes_waits(wait.counter_id) }
+  if @own_wait(tx, id).counter_id != wait.counter_id {
+    @counter(wait.counter_id).check_takes_waits()
+  }
+
   @check_no_overlap(tx.user_id, id, wait)
   @waits.put(id, wait)
-}
-
-pub fn State.delete_wait(edit self, tx: saved_state.Tx, id: Str) {
-  wait = @own_wait(tx, id)
-  @deletions.put(tx.user_id, Deletion {
-    wait_id: id,
-    wait,
-    first_saved: @first_saved.get(id),
-    zone: @counter(wait.counter_id).zone,
-    expires: tx.now + 10m,
-  })
-
-  @waits.remove(id)
-  @reporters.remove(id)
-  @first_saved.remove(id)
-}
-
-fn State.check_takes_waits(self, counter_id: Str) {
-  if @counter(counter_id).is_retired {
-    fail calls.invalid("That counter has been retired, so it takes no new waits.")
-  }
 }
 
 fn State.check_no_overlap(self, member_id: Str, id: Str, wait: Wait) {
@@ -140,7 +134,7 @@ pub fn State.own_timer(self, user: User) -> Timer? { @timers.get(user.id) }
 
 // It starts on the minute, so it gives the same wait as reading the clock twice would.
 pub fn State.start_timer(edit self, tx: saved_state.Tx, counter_id: Str) {
-  @check_takes_waits(counter_id)
+  @counter(counter_id).check_takes_waits()
   @check_under_limit(tx)
   @timers.put(tx.user_id, Timer { counter_id, joined: tx.now.round_down(1m) })
 }

@@ -1,5 +1,8 @@
-// Each member's latest deletion, which is kept for as long as they can undo it.
+// Deleting a wait, and bringing it back. Each member's latest deletion is kept for as long as they
+// can undo it.
 part of state
+
+const undo_period = 10m
 
 // All that it takes to put a wait back. `zone` is its counter's when it was deleted, since that can
 // change once the counter has no waits.
@@ -11,6 +14,21 @@ pub DeletionIndexes is store.Indexes<Text, Deletion> {
   fn add_keys(edit self, _member_id: Text, deletion: Deletion) { @expires.add(deletion.expires) }
 }
 
+pub fn State.delete_wait(edit self, tx: saved_state.Tx, id: Str) {
+  wait = @own_wait(tx, id)
+  @deletions.put(tx.user_id, Deletion {
+    wait_id: id,
+    wait,
+    first_saved: @first_saved.get(id),
+    zone: @counter(wait.counter_id).zone,
+    expires: tx.now + undo_period,
+  })
+
+  @waits.remove(id)
+  @reporters.remove(id)
+  @first_saved.remove(id)
+}
+
 // This tests the time itself, since a deletion may be forgotten late, as after a restart.
 pub fn State.own_deletion(self, user: User, now: Moment) -> Deletion? {
   deletion = try @deletions.get(user.id)
@@ -18,28 +36,16 @@ pub fn State.own_deletion(self, user: User, now: Moment) -> Deletion? {
 }
 
 pub fn State.restore_wait(edit self, tx: saved_state.Tx, id: Str, expires: Moment) {
-  spec counted = @recent_ids(tx.user_id, tx.now)
   Deletion { wait, first_saved, zone, .. } = @offered_deletion(tx, id, expires)
-  @check_takes_waits(wait.counter_id)
-  if @counter(wait.counter_id).zone != zone {
+  counter = @counter(wait.counter_id)
+  counter.check_takes_waits()  // so that this reason comes before an undo's own two
+  if counter.zone != zone {
     fail calls.invalid("That counter's time zone has changed, so the wait's times would be wrong.")
   }
 
-  if tx.now < wait.left() {
-    fail calls.invalid("The server's clock was set back. Try again shortly.")
-  }
-
-  @check_no_overlap(tx.user_id, id, wait)
-  @check_under_limit(tx)
-  @waits.insert(id, wait)
-  @reporters.insert(id, tx.user_id)
-  if first_saved is some(saved) { @first_saved.put(id, saved) } else { @first_saved.remove(id) }
+  check_clock_not_before(wait.left(), tx.now)
+  @insert_wait(tx, id, wait, first_saved)
   @deletions.remove(tx.user_id)
-  spec counts_again = first_saved is some(saved) and tx.now - saved < 24h
-  proof same_ids(
-    @recent_ids(tx.user_id, tx.now),
-    if counts_again { counted + [id] } else { counted },
-  )
 }
 
 // An expired deletion has usually been forgotten, so the caller says when theirs expires. That has

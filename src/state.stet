@@ -44,7 +44,18 @@ pub data Counter {
 pub fn Counter.clock(self) -> Zone {
   claim identical(tzdata.load(@zone), some(result))
 
-  tzdata.load(@zone) else panic("a zone's name is checked before it's saved")
+  clock_in(@zone)
+}
+
+pub fn clock_in(saved_zone: Str) -> Zone {
+  tzdata.load(saved_zone) else panic("a zone's name is checked before it's saved")
+}
+
+// `past` is a moment that the server's clock has already shown.
+pub fn check_clock_not_before(past: Moment, now: Moment) {
+  if now < past {
+    fail calls.invalid("The server's clock was set back. Try again shortly.")
+  }
 }
 
 // A name such as "EST" or "Etc/GMT+5" may have no summer time, where the counter's wall clock does.

@@ -74,10 +74,7 @@ export mutation finish(
   claim db.keeps_all_deletions(old db)
 
   Running { counter_id, joined, .. } = as_seen(user, db, seen)
-  if tx.now < joined {
-    fail calls.invalid("The server's clock was set back. Try again shortly.")
-  }
-
+  state.check_clock_not_before(joined, tx.now)
   minutes = Minutes.of((tx.now - joined) / 1m)
     else fail calls.invalid("This timer has run for 12 hours. Discard it, and report the wait.")
 

@@ -28,8 +28,7 @@ export query offer(user: User, db: State, now: Now) -> Offer? {
   claim if succeeds and result is some(made) { latest is some(last) and made.names(last, db) }
 
   Deletion { wait_id, wait, zone, expires, .. } = try db.own_deletion(user, now)
-  clock = tzdata.load(zone) else panic("a zone's name is checked before it's saved")
-  (counter, joined) = (db.counter(wait.counter_id), clock.to_local(wait.joined))
+  (counter, joined) = (db.counter(wait.counter_id), state.clock_in(zone).to_local(wait.joined))
   Offer { wait_id, counter_name: counter.name, date: joined.date, joined: joined.time, expires }
 }
 
