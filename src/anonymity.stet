@@ -1,6 +1,11 @@
 // Proofs that what a visitor is sent doesn't depend on who reported anything. Each makes a reply,
 // replaces the whole table of reporters with any other, and makes the reply again. Nothing calls
 // them.
+//
+// The proofs in disclosure.stet hide more, but they let a reply depend on whatever `State.counted`
+// does. If that and the curves both came to read the reporters, say to count only one wait for each
+// member, those would still pass, and only these would fail. They're a part of State so that they
+// can replace its private table.
 part of state
 
 type Reporters = store.Table<Text, Text, store.InMemory, ReporterIndexes>
@@ -28,11 +33,4 @@ pub fn curve_hides_reporters(
   db.reporters = others
   after = answer(() => curves.one(db, now, counter_id, period))
   proof_only(identical(before, after))
-}
-
-// A refusal could give a secret away too, so it's compared as a reply is.
-pub type Answer<T, E> = replied(T) | refused(E)
-
-pub fn answer<T, E>(query: fn() -> T fails E) -> Answer<T, E> {
-  :replied(query() catch failure { return :refused(failure) })
 }

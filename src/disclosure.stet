@@ -3,7 +3,7 @@
 //
 // Each asks the same of two States, which may differ in everything else: who reported a wait and in
 // which order, its id, its date and clock times, when it was saved, the timers and other people's
-// names.
+// names. That takes `State.counted` at its word, which anonymity.stet doesn't.
 import time
 import server/backend { Now, User }
 import ../share/day_part { DayPart }
@@ -12,7 +12,7 @@ import ../share/period { Period }
 import ./account
 import ./counters
 import ./curves { Picture }
-import ./state { State, answer }
+import ./state { State }
 
 pub fn counters_tell_nothing_else(one: State, other: State) -> ProofOnly<Bool> fails nothing {
   proved require identical(one.counters, other.counters)
@@ -69,6 +69,13 @@ pub fn curve_tells_nothing_else(
   }
 
   proof_only(identical(first, second))
+}
+
+// A refusal could give a secret away too, so it's compared as a reply is.
+pub type Answer<T, E> = replied(T) | refused(E)
+
+pub fn answer<T, E>(query: fn() -> T fails E) -> Answer<T, E> {
+  :replied(query() catch failure { return :refused(failure) })
 }
 
 spec fn count_alike(one: State, other: State, counter_id: Str, first_day: time.Date?) -> Bool {

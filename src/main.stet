@@ -19,7 +19,7 @@ import ./routes
 import ./state { database }
 
 // Any other query could pass a first day of its own, and so find each wait's date. These two have
-// proofs in anonymity.stet.
+// proofs in disclosure.stet that they hide the dates, and in anonymity.stet the reporters.
 claim never uses state.State.observations except [curves.overview, curves.one]
 
 // Another query could do the same by calling curves.one with a `now` of its own. This lets off

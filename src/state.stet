@@ -20,6 +20,7 @@ import ../share/day_part { DayPart }
 import ../share/period { Period }
 import ../share/tally { Observation }
 import ./curves
+import ./disclosure { answer }
 import ./roles { Role }
 import ./wait { Wait }
 
