@@ -32,31 +32,38 @@ export mutation set_retired(_: Staff, edit db: State, seen: Seen<Counter>, is_re
 fn save(edit db: State, id: Str, details: Details, is_retired: Bool) {
   Details { name, address, hours, zone } = details
   check_name(db, id, name)
-  check_zone(db, id, zone)
+  match db.counters.get(id) {
+    none => check_zone_is_offered(zone)
+    some(saved) => check_zone_change(db, id, saved.zone, zone)
+  }
+
   db.counters.put(id, state.Counter { name, address, hours, zone, is_retired })
 }
 
 // Members pick a counter by its name, so two with one name would split their reports.
 fn check_name(db: State, id: Str, name: Str) {
-  words = visible_words(name)
-  if words.is_empty() { fail calls.invalid("Enter a name.", field: "name") }
+  key = name_key(name)
+  if key.is_empty() { fail calls.invalid("Enter a name.", field: "name") }
   for (other_id, other) in db.all_counters() {
-    if other_id != id and visible_words(other.name) == words {
+    if other_id != id and name_key(other.name) == key {
       fail calls.invalid("Another counter already has that name.", field: "name")
     }
   }
 }
 
-fn visible_words(name: Str) -> Text { unicode.name_key(visible.text(name)) }
+// Two names have the same key if they differ only in case, spacing or invisible characters.
+fn name_key(name: Str) -> Text { unicode.name_key(visible.text(name)) }
 
-fn check_zone(db: State, id: Str, zone: Str) {
-  saved_zone = db.counters.get(id)?.zone
-  if saved_zone == zone { return }  // It may be one that's no longer offered.
+fn check_zone_is_offered(zone: Str) {
   if tzdata.load(zone) is none or not state.is_offered_zone(zone) {
     fail calls.invalid("Choose a time zone from the list.", field: "zone")
   }
+}
 
-  if saved_zone is not none and db.has_waits(id) {
+fn check_zone_change(db: State, id: Str, saved_zone: Str, zone: Str) {
+  if zone == saved_zone { return }  // It may be one that's no longer offered.
+  check_zone_is_offered(zone)
+  if db.has_waits(id) {
     fail calls.invalid("This counter has waits, so its time zone can't change.", field: "zone")
   }
 }

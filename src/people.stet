@@ -42,16 +42,21 @@ pub data Person {
 pub Person is fields.Fields
 
 export query list(staff: Staff) -> List<Person> {
-  database.members().list().items.map(member => Person {
-    id: member.id,
-    name: account.name_of(database.state(), member.id),
-    visible_name: visible.text(account.name_of(database.state(), member.id)),
-    email: member.name,
-    role: roles.with_rank(member.role),
-    is_invited: member.invited,
-    is_disabled: member.disabled,
-    may_change: member.role < staff.role
-      or (member.role == staff.role and staff.role >= Role.admin.rank() and member.id != staff.id),
+  database.members().list().items.map(member => {
+    name = account.name_of(database.state(), member.id)
+    Person {
+      id: member.id,
+      visible_name: visible.text(name),
+      name,
+      email: member.name,
+      role: roles.with_rank(member.role),
+      is_invited: member.invited,
+      is_disabled: member.disabled,
+      may_change: member.role < staff.role
+        or (member.role == staff.role
+          and staff.role >= Role.admin.rank()
+          and member.id != staff.id),
+    }
   })
 }
 
@@ -82,7 +87,8 @@ export mutation withdraw(staff: Staff, edit db: State, edit tx: Tx, id: Text) {
   db.inviters.remove(id)
 }
 
-// Otherwise someone who is being removed could get back in by inviting another address of theirs.
+// Withdraws a sender's open invitations, so that someone who is disabled or demoted can't get back
+// in by having invited another address of theirs.
 fn withdraw_all_from(staff: Staff, edit db: State, edit tx: Tx, sender_id: Str) {
   for (id, inviter) in db.inviters.all().to_list() {
     if inviter == sender_id and tx.members.get(id)?.invited == true {

@@ -3,7 +3,7 @@ import calls { Seen }
 import server/backend { Tx, User }
 import ../share/day_part { DayPart }
 import ../share/tally { Minutes, Outcome }
-import ./state { State }
+import ./state { State, Timer }
 import ./wait { Wait }
 
 pub data Running { counter_id: Text, counter_name: Text, zone: Text, joined: Moment }
@@ -14,7 +14,7 @@ export query current(user: User, db: State) -> Running? {
       and result?.joined == db.timer_of(user.id)?.joined
   }
 
-  state.Timer { counter_id, joined } = try db.own_timer(user)
+  Timer { counter_id, joined } = try db.own_timer(user)
   counter = db.counter(counter_id)
   Running { counter_id, counter_name: counter.name, zone: counter.zone, joined }
 }
@@ -29,7 +29,7 @@ export query day_part(user: User, db: State) -> DayPart? {
     (result == :morning) == (counter.clock().to_local(timer.joined).time.hour < 12)
   }
 
-  state.Timer { counter_id, joined } = try db.own_timer(user)
+  Timer { counter_id, joined } = try db.own_timer(user)
   DayPart.at(db.counter(counter_id).clock().to_local(joined).time)
 }
 
@@ -39,7 +39,7 @@ export mutation start(user: User, edit db: State, edit tx: Tx, counter_id: Text)
       and (old db).is_open(counter_id)
       and not (old db).is_at_limit(old tx))
   claim if succeeds {
-    db.timer_of(tx.user_id) == state.Timer { counter_id, joined: tx.now.round_down(1m) }
+    db.timer_of(tx.user_id) == Timer { counter_id, joined: tx.now.round_down(1m) }
   }
 
   claim db.keeps_all_waits(old db) and db.keeps_all_deletions(old db)
@@ -73,7 +73,7 @@ export mutation finish(
   claim if succeeds { db.timer_of(old tx.user_id) is none }
   claim db.keeps_all_deletions(old db)
 
-  Running { counter_id, joined, .. } = as_seen(user, db, seen)
+  Timer { counter_id, joined } = timer_on_screen(user, db, seen)
   state.check_clock_not_before(joined, tx.now)
   minutes = Minutes.of((tx.now - joined) / 1m)
     else fail calls.invalid("This timer has run for 12 hours. Discard it, and report the wait.")
@@ -88,28 +88,24 @@ export mutation discard(user: User, edit db: State, edit tx: Tx, seen: Seen<Runn
   claim if succeeds { db.timer_of(tx.user_id) is none }
   claim db.keeps_all_waits(old db) and db.keeps_all_deletions(old db)
 
-  _ = as_seen(user, db, seen)
+  _ = timer_on_screen(user, db, seen)
   db.stop_timer(tx)
 }
 
-// Another device may have stopped the timer that this one shows, and even started a new one.
-fn as_seen(user: User, db: State, seen: Seen<Running>) -> Running {
-  running = current(user, db) else fail calls.invalid("That timer has already been stopped.")
-
-  // The counter may have been edited since, which doesn't make this another timer.
-  seen.check_unchanged(Running {
-    ..running,
-    counter_name: seen.value.counter_name,
-    zone: seen.value.zone,
-  })
-
-  running
+// A timer is just a counter and a joining minute, so an edit to that counter doesn't make it
+// another. But another device may have stopped the one that this screen shows, and even started a
+// new one.
+fn timer_on_screen(user: User, db: State, seen: Seen<Running>) -> Timer {
+  timer = db.own_timer(user) else fail calls.invalid("That timer has already been stopped.")
+  Running { counter_id, joined, .. } = seen.value
+  Seen.of(Timer { counter_id, joined }).check_unchanged(timer)
+  timer
 }
 
 // ## What a request asks for, as the claims state it
 
 spec fn timed(db: State, member_id: Str, now: Moment, outcome: Outcome) -> Wait? {
-  state.Timer { counter_id, joined } = try db.timer_of(member_id)
+  Timer { counter_id, joined } = try db.timer_of(member_id)
   if now < joined or now - joined >= 12h { return none }
   Wait { counter_id, joined, minutes: (now - joined) / 1m, outcome }
 }
@@ -118,6 +114,5 @@ spec fn timed(db: State, member_id: Str, now: Moment, outcome: Outcome) -> Wait?
 // about its counter doesn't come into it.
 spec fn is_up_to_date(db: State, member_id: Str, seen: Seen<Running>) -> Bool {
   timer = db.timer_of(member_id) else return false
-  db.counters.has(timer.counter_id)
-    and (timer.counter_id, timer.joined) == (seen.value.counter_id, seen.value.joined)
+  (timer.counter_id, timer.joined) == (seen.value.counter_id, seen.value.joined)
 }
