@@ -7,14 +7,15 @@ import ../../src/curves
 import ./explorer { Explorer }
 import ./layout { Layout }
 import ./minute_table { MinuteTables }
-import ./summary { Summary, VerdictLine }
+import ./picture { has_no_reports }
+import ./summary { Summaries }
 import ./timer_bar { StartButton }
 import ./wording
 
 view CounterScreen(id: Text, edit period: Period = :all_time) at "/counters/{id}" in Layout {
   live picture = await Server.curves.one(id, @period)
   live me = await Server.account.me()
-  live is_empty = @picture.morning.count() + @picture.afternoon.count() == 0
+  live is_empty = has_no_reports(@picture)
 
   <title>{@picture.counter.details.name}</title>
   <Heading counter={@picture.counter} is_member={@me is not none}/>
@@ -27,11 +28,7 @@ view CounterScreen(id: Text, edit period: Period = :all_time) at "/counters/{id}
           </button>
         }
       </div>
-      <div class="pair">
-        <Summary curve={@picture.morning} part={:morning}/>
-        <Summary curve={@picture.afternoon} part={:afternoon}/>
-      </div>
-      <VerdictLine verdict={@picture.verdict}/>
+      <Summaries picture={@picture}/>
       <small class="muted">
         "If you stay for the typical wait, you have at least an even chance of being served. "
         "A morning wait is one that began before noon."
@@ -44,7 +41,7 @@ view CounterScreen(id: Text, edit period: Period = :all_time) at "/counters/{id}
     }
   </div>
   if not @is_empty {
-    <MinuteTables morning={@picture.morning} afternoon={@picture.afternoon}/>
+    <MinuteTables picture={@picture}/>
   }
 }
 

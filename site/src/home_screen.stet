@@ -7,8 +7,9 @@ import ../../src/counters { Details }
 import ../../src/curves { Picture }
 import ./chart { Chart, CurveLine }
 import ./layout { Layout }
+import ./picture { has_no_reports }
 import ./plot { Axis, longest_wait }
-import ./summary { Summary, VerdictLine }
+import ./summary { Summaries }
 import ./wording
 
 view Home(edit search: Text = "") at "/" in Layout {
@@ -54,10 +55,6 @@ view Home(edit search: Text = "") at "/" in Layout {
   }
 }
 
-fn has_no_reports(picture: Picture) -> Bool {
-  picture.morning.count() + picture.afternoon.count() == 0
-}
-
 fn is_match(details: Details, search: Str) -> Bool {
   text_search.contains(visible.text("{details.name} {details.address}"), visible.text(search))
 }
@@ -82,13 +79,7 @@ view CounterCard(picture: Picture) {
       <h2><a href="/counters/{picture.counter.id}">{@details.name}</a></h2>
       <p>{@details.address}</p>
     </hgroup>
-    <div class="stack summaries">
-      <div class="pair">
-        <Summary curve={picture.morning} part={:morning}/>
-        <Summary curve={picture.afternoon} part={:afternoon}/>
-      </div>
-      <VerdictLine verdict={picture.verdict}/>
-    </div>
+    <div class="stack summaries"><Summaries picture={picture}/></div>
     if has_no_reports(picture) {
       <p class="empty">"Been here? Yours would be the first report."</p>
     } else {

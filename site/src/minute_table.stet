@@ -5,7 +5,9 @@ import widgets/tabs
 import ../../share/day_part { DayPart }
 import ../../share/kaplan_meier { Curve }
 import ../../share/tally { Tally }
+import ../../src/curves { Picture }
 import ./pages { Pages }
+import ./picture { curve_for }
 import ./wording
 
 data Row { minute: Int, in_line: Int, served: Int, gave_up: Int, share: Text }
@@ -20,7 +22,7 @@ const columns = [
   data_table.column("share", "Still waiting", sortable: false, numeric: true),
 ]
 
-pub view MinuteTables(morning: Curve, afternoon: Curve) {
+pub view MinuteTables(picture: Picture) {
   var part = DayPart.morning
 
   <section>
@@ -38,7 +40,7 @@ pub view MinuteTables(morning: Curve, afternoon: Curve) {
       view label(tab) { {tab.label} }
     </tabs.Tabs>
     <tabs.Panel id="parts">
-      <MinuteTable key={@part} curve={if @part is :morning { morning } else { afternoon }}/>
+      <MinuteTable key={@part} curve={curve_for(picture, @part)}/>
     </tabs.Panel>
   </section>
 }

@@ -3,9 +3,18 @@ import icons { Icon }
 import ../../share/day_part { DayPart }
 import ../../share/kaplan_meier { Curve }
 import ../../share/verdict { Verdict }
+import ../../src/curves { Picture }
 import ./wording
 
-pub view VerdictLine(verdict: Verdict?) {
+pub view Summaries(picture: Picture) {
+  <div class="pair">
+    <Summary curve={picture.morning} part={:morning}/>
+    <Summary curve={picture.afternoon} part={:afternoon}/>
+  </div>
+  <VerdictLine verdict={picture.verdict}/>
+}
+
+view VerdictLine(verdict: Verdict?) {
   if verdict is some(found) {
     <p class="comparison" class.morning={found is :mornings} class.afternoon={found is :afternoons}>
       {found.label}
@@ -13,7 +22,7 @@ pub view VerdictLine(verdict: Verdict?) {
   }
 }
 
-pub view Summary(curve: Curve, part: DayPart) {
+view Summary(curve: Curve, part: DayPart) {
   <div class="summary {part.name}">
     <p class="part">
       <Icon name={if part is :morning { icons.sunrise } else { icons.sun }}/>{part.label}

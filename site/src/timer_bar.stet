@@ -8,6 +8,7 @@ import ../../share/remaining
 import ../../share/tally { Outcome }
 import ../../src/curves
 import ../../src/timer { Running }
+import ./picture { curve_for }
 import ./wording
 
 pub view StartButton(counter_id: Str) {
@@ -64,7 +65,7 @@ view HowMuchLonger(counter_id: Str, elapsed: Size) {
   live part = Server.timer.day_part()
 
   if @picture is some(picture) and @part is some(some(part)) {
-    curve = if part is :morning { picture.morning } else { picture.afternoon }
+    curve = curve_for(picture, part)
     <p class="remaining">{wording.how_much_longer(remaining.after(curve.tallies, elapsed))}</p>
   }
 }
