@@ -217,7 +217,7 @@ test "the worked example follows who is served and who gives up" with test_tabs 
     tab = open_tab("/")
     tab.click("How it works")
     expect tab.attribute(css(".line"), "d") == "M0 0 H2 V16.7 H5 V33.3 H14 V66.7 H19 V100.0 H19"
-    expect tab.texts(css(".verdict"))
+    expect tab.texts(css(".conclusion"))
       == ["The typical wait is 14 min. Without those who gave up, it would seem to be 5."]
 
     for minutes in [14, 19] { tab.click("Gave up after {minutes} min") }

@@ -32,7 +32,7 @@ fn summary(tab: BrowserTab, part: DayPart) -> List<Text> {
   tab.texts(css(".summary.{part.name} :is(.headline, .likely, .warning)"))
 }
 
-fn verdicts(tab: BrowserTab) -> List<Text> { tab.texts(css(".comparison")) }
+fn verdicts(tab: BrowserTab) -> List<Text> { tab.texts(css(".verdict")) }
 
 test "a typical wait has a range, and a warning if fewer than five were served" with test_tabs {
   play(() => {
@@ -152,7 +152,7 @@ test "a verdict has the color of the part of the day that it names, if any" with
     tab = open_each_screen(post)
     expect verdicts(tab).size == 1
     for part in DayPart.all {
-      expect tab.texts(css(".comparison.{part.name}")).join("") == colored[Int(part)]
+      expect tab.texts(css(".verdict.{part.name}")).join("") == colored[Int(part)]
     }
   })
 }
@@ -227,10 +227,10 @@ test "at 320 pixels, each figure and phrase shows whole" with test_tabs {
       tab.visit(address)
       expect are_one_line_each(tab, ".headline", 32.0)
       expect are_one_line_each(tab, ".likely, .basis, .warning, .range small", 20.0)
-      expect are_one_line_each(tab, ".comparison", 23.0)
+      expect are_one_line_each(tab, ".verdict", 23.0)
       expect tab.count(css(".remaining")) == 1
       expect not tab.overflows_horizontally(
-        css("html, aside, .card, .summary, .summary > *, .comparison, .range small")
+        css("html, aside, .card, .summary, .summary > *, .verdict, .range small")
       )
     }
   })

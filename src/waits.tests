@@ -306,6 +306,20 @@ test "a member's 21st wait in 24 hours is refused, and nobody else's is" with te
   })
 }
 
+test "a list of over 25 waits has a pager, even once a larger page holds them all" with test_tabs {
+  play(() => {
+    (post, admin) = (listed("Post office"), signed_in("admin"))
+    report_waits(admin, post, :morning, many(25, 10))
+    tab = admin.open_tab("/waits")
+    expect rows(tab, 1).size == 25 and not tab.is_visible("Rows per page")
+
+    admin.send(Server.waits.add(made_up(post, 26)))
+    expect becomes_true(5s, () => tab.is_visible("Rows per page")) and rows(tab, 1).size == 25
+    tab.type("Rows per page", "50")
+    expect rows(tab, 1).size == 26 and tab.is_visible("Rows per page")
+  })
+}
+
 test "a wait is reported once, whatever the network does" with test_tabs {
   play(() => {
     (post, ann) = (listed("Post office"), joined("ann"))

@@ -7,7 +7,7 @@ import ../../src/counters { Counter }
 import ../../src/manage
 import ./counter_forms { CounterEditor, NewCounterDialog }
 import ./layout { Layout }
-import ./pages { Pages }
+import ./pager { Pager }
 
 const columns = [
   data_table.column("details.name", "Counter", cell_class: "wrap"),
@@ -44,7 +44,7 @@ view ManageScreen() at "/manage" in Layout {
       }
     }
   </data_table.Table>
-  <Pages table={@table}/>
+  <Pager table={@table}/>
 
   if @is_adding {
     <NewCounterDialog zones={@zones} on.close={@is_adding = false}/>

@@ -25,6 +25,11 @@ view MethodScreen() at "/how-it-works" in Layout {
     </hgroup>
   </header>
   <Example/>
+  <AboutTheCurves/>
+  <AboutRangesVerdictsAndTimers/>
+}
+
+view AboutTheCurves() {
   <div class="columns">
     <section>
       <h2>"The curve"</h2>
@@ -57,10 +62,9 @@ view MethodScreen() at "/how-it-works" in Layout {
       </p>
     </section>
   </div>
-  <Guidance/>
 }
 
-view Guidance() {
+view AboutRangesVerdictsAndTimers() {
   <div class="columns">
     <section>
       <h2>"How sure is it?"</h2>
@@ -126,7 +130,7 @@ view Example() {
           </div>
         </div>
       }
-      <p class="alert primary verdict" role="status">{verdict(@waits)}</p>
+      <p class="alert primary conclusion" role="status">{conclusion(@waits)}</p>
     </div>
     <div class="stack wide">
       <h2>"Share of people still waiting"</h2>
@@ -138,7 +142,7 @@ view Example() {
   </div>
 }
 
-fn verdict(waits: [Observation]) -> Text {
+fn conclusion(waits: [Observation]) -> Text {
   typical =
     estimate(waits).typical else return "The curve never falls to half, so there's no typical wait."
 

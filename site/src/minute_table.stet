@@ -6,7 +6,7 @@ import ../../share/day_part { DayPart }
 import ../../share/kaplan_meier { Curve }
 import ../../share/tally { Tally }
 import ../../src/curves { Picture }
-import ./pages { Pages }
+import ./pager { Pager }
 import ./picture { curve_for }
 import ./wording
 
@@ -56,7 +56,7 @@ view MinuteTable(curve: Curve) {
     cards={false}
     class="minutes"
   />
-  <Pages table={@table}/>
+  <Pager table={@table}/>
 }
 
 fn rows_of(curve: Curve) -> List<Row> {

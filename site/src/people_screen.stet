@@ -7,7 +7,7 @@ import ../../src/account
 import ../../src/people { Person }
 import ../../src/roles { Role }
 import ./layout { Field, Layout }
-import ./pages { Pages }
+import ./pager { Pager }
 
 const columns = [
   data_table.column("name", "Name", cell_class: "wrap", also_shows: ["visible_name"]),
@@ -43,7 +43,7 @@ view PeopleScreen() at "/people" in Layout {
       }
     }
   </data_table.Table>
-  <Pages table={@table}/>
+  <Pager table={@table}/>
   if @is_inviting {
     <InviteDialog is_admin={@is_admin} on.close={@is_inviting = false}/>
   }

@@ -18,5 +18,5 @@
 }
 .unknown { color: var(--muted-foreground); font-size: 1.2rem }
 
-.comparison { margin: 0; color: var(--muted-foreground); font: italic 1.15rem/1.3 var(--font-heading) }
-.comparison:is(.morning, .afternoon) { color: var(--series); font-weight: 600 }
+.verdict { margin: 0; color: var(--muted-foreground); font: italic 1.15rem/1.3 var(--font-heading) }
+.verdict:is(.morning, .afternoon) { color: var(--series); font-weight: 600 }

@@ -16,7 +16,7 @@ pub view Summaries(picture: Picture) {
 
 view VerdictLine(verdict: Verdict?) {
   if verdict is some(found) {
-    <p class="comparison" class.morning={found is :mornings} class.afternoon={found is :afternoons}>
+    <p class="verdict" class.morning={found is :mornings} class.afternoon={found is :afternoons}>
       {found.label}
     </p>
   }

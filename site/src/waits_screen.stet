@@ -8,7 +8,7 @@ import ../../src/counters
 import ../../src/undo
 import ../../src/waits { OwnWait }
 import ./layout { Layout }
-import ./pages { Pages }
+import ./pager { Pager }
 import ./undo_offer { UndoOffer }
 import ./wait_forms { WaitEditor }
 import ./wording
@@ -63,7 +63,7 @@ view MyWaits() at "/waits" in Layout {
       }
     }
   </data_table.Table>
-  <Pages table={@table}/>
+  <Pager table={@table}/>
 
   for wait in @mine if wait.id == @editing_id {
     <WaitEditor wait={wait} listed={@listed} on.close={@editing_id = none}/>
