@@ -212,6 +212,38 @@ test "a visitor signs in to report a wait, and then corrects and deletes it" wit
   })
 }
 
+test "README.md's example gives the figures that it says" with test_tabs {
+  play(() => {
+    tab = open_tab("/")
+    tab.click("Sign in or join")
+    sign_in_by_form(tab, "admin", "a-password")
+    tab.click("Manage")
+    tab.click("List a counter")
+    tab.type("Name", "Post office")
+    tab.click("List it")
+    for (joined_at, left_at, ending) in [
+      ("08:00", "08:05", "I was served"),
+      ("08:30", "08:38", "I gave up"),
+      ("09:00", "09:12", "I was served"),
+      ("10:00", "10:20", "I was served"),
+      ("11:00", "11:30", "I was served"),
+    ] {
+      tab.click("My waits")
+      tab.click("Report a wait")
+      tab.type("Counter", "Post office")
+      tab.type("Day", "2027-02-28")
+      fill_in(tab, joined_at, left_at, ending)
+      tab.click("Report it")
+    }
+
+    tab.click("Counters")
+    expect tab.texts(css(".morning :is(.headline, .basis, .warning)"))
+      == ["20 min", "4 served, 1 gave up", "Too few to rely on"]
+    tab.click("Post office")
+    expect tab.texts(css("td:last-child")) == ["80%", "80%", "53%", "27%", "0%"]
+  })
+}
+
 test "correcting only the times of a wait that was given up doesn't make it served" with test_tabs {
   play(() => {
     (post, ann) = (listed("Post office"), joined("ann"))
