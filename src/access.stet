@@ -87,6 +87,11 @@ pub fn State.add_wait(edit self, edit tx: saved_state.Tx, wait: Wait) {
 
 // A member gains a wait only here, whether it's reported, timed or brought back.
 fn State.insert_wait(edit self, tx: saved_state.Tx, id: Str, wait: Wait, first_saved: Moment?) {
+  claim succeeds
+    == ((old self).is_open(wait.counter_id)
+      and (old self).has_room_for(tx.user_id, wait, id)
+      and not (old self).is_at_limit(tx))
+
   spec counted = @recent_ids(tx.user_id, tx.now)
   @counter(wait.counter_id).check_takes_waits()
   @check_no_overlap(tx.user_id, id, wait)

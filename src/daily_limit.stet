@@ -14,7 +14,6 @@ fn State.check_under_limit(self, tx: saved_state.Tx) {
   }
 }
 
-// The limit's rule counts with this too, so its claim holds it to the 24 hours in terms.stet.
 fn State.count_recent(self, member_id: Str, now: Moment) -> Int {
   claim result == @recent_ids(member_id, now).size
 

@@ -138,8 +138,8 @@ fn daily_limit_rules(before: State, after: State, edit tx: saved_state.Tx) {
   within_limit = waits.all_changes(before.waits, (_, was, _) => {
     was is not none
       or is_coordinator
-      or (before.count_recent(tx.user_id, tx.now) < 20
-        and after.count_recent(tx.user_id, tx.now) <= 20)
+      or (before.saved_in_last_day(tx.user_id, tx.now) < 20
+        and after.saved_in_last_day(tx.user_id, tx.now) <= 20)
   })
 
   kept_limit = tx.keeps_rule("a member never gains a 21st wait in 24 hours", within_limit)
@@ -155,6 +155,18 @@ fn has_right_first_saved(before: State, after: State, id: Str, now: Moment) -> B
     (true, true) => saved == before.first_saved.get(id)
     (_, false) => saved is none
   }
+}
+
+// Don't merge this with `count_recent`, which it's here to check.
+fn State.saved_in_last_day(self, member_id: Str, now: Moment) -> Int {
+  claim result == @recent_ids(member_id, now).size
+
+  found = @reporters
+    .all_with_key(it => it.member, member_id)
+    .keys()
+    .filter(id => @first_saved.get(id) is some(saved) and now - saved < 24h)
+  proof same_ids(found, @recent_ids(member_id, now))
+  found.size
 }
 
 // ## Timers
